@@ -1,0 +1,15 @@
+# Notes
+
+## Open questions
+- **Where does the window lie?** The spec says only "around" the write position. We take the window size to be all of the RAM that holds old bytes, with half of it (rounded down) behind the write position, and the rest from that position on. A window of 4096 reaches 2048 bytes back and 2047 ahead.
+- **Does the window move during a copy?** We take it to move with every byte that's written, so a copy may be longer than the window.
+- **Which format do the devices in the field read?** The spec gives none, and asks for their applier to be written here, so both are ours. If devices already run some other applier, it has to replace ours before a patch is shipped.
+- **What if a device loses power during an update?** The spec doesn't say. The update is in place and the window is in RAM, so the applier can't resume, and the device needs a whole image.
+
+## Rules that must always hold
+1. A copy never reads outside the old image, or outside the window around the byte that's being written.
+2. An operation that's encoded and then decoded is the same operation.
+3. A chunk reaches the patch file only after the applier has taken it, and the applier's output so far matches the new image.
+4. Applying the whole patch to the old image gives exactly the new image.
+5. A run that fails never leaves part of a patch in the patch file, and no run changes either image.
+6. A device writes nothing for a patch that isn't meant for it, or for a chunk that's damaged or out of order.
