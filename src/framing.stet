@@ -1,0 +1,48 @@
+// The chunks that a device receives. Each is the size of its payload in 16 bits, the payload, and
+// a CRC-32. The first payload is a header, and the others hold whole operations. Numbers are
+// little-endian.
+import crc
+import ./update { Update }
+
+// The bytes of a chunk that aren't its payload.
+pub const overhead = 6
+
+// The most bytes that a chunk may have. The header's chunk has 32.
+pub type ChunkSize = Int where 32 <= it <= 0xffff
+
+// Tells a device all that it needs to refuse a patch before it has overwritten anything.
+pub fn header(update: Update, chunk_size: ChunkSize) -> List<u8> {
+  claim result.size + overhead <= chunk_size
+
+  var out = copy "WBP1".bytes
+  out.put_le16(u16(chunk_size))
+  out.put_le32(u32(update.window))
+  put_size_and_checksum(edit out, update.old_image)
+  put_size_and_checksum(edit out, update.new_image)
+  out
+}
+
+fn put_size_and_checksum(edit out: List<u8>, image: [u8]) {
+  out.put_le32(u32(image.size))
+  out.put_le32(crc.crc32(0, image))
+}
+
+// Each chunk's checksum carries on from the one before, so that a device notices a chunk that's
+// lost, repeated or out of order.
+pub type Framer { checksum: u32 }
+
+pub fn Framer.new() -> Framer { Framer { checksum: 0 } }
+
+pub fn Framer.frame(edit self, payload: [u8]) -> List<u8> {
+  require payload.size <= 0xffff
+
+  claim result.size == payload.size + overhead
+  claim result[2..2 + payload.size] == payload
+
+  var chunk = List<u8>()
+  chunk.put_le16(u16(payload.size))
+  chunk.extend(payload)
+  @checksum = crc.crc32(@checksum, chunk)
+  chunk.put_le32(@checksum)
+  chunk
+}
