@@ -1,0 +1,56 @@
+/* Updates firmware in place from a patch that arrives one chunk at a time. README.md gives the
+ * format. This is C89 with <stdint.h>, and uses no heap and no library function.
+ *
+ * Call patch_init, then patch_feed with each chunk in order, and then patch_finish. Don't start the
+ * new firmware unless patch_finish returns PATCH_OK. */
+#ifndef PATCH_APPLIER_H
+#define PATCH_APPLIER_H
+
+#include <stddef.h>
+#include <stdint.h>
+
+typedef enum {
+  PATCH_OK,
+  PATCH_DAMAGED_CHUNK,    /* Its size or checksum is wrong, or it isn't the next one. */
+  PATCH_BAD_HEADER,
+  PATCH_DEVICE_TOO_SMALL, /* The patch needs a larger window, chunk or flash. */
+  PATCH_WRONG_OLD_IMAGE,
+  PATCH_BAD_OPERATION,    /* It's cut short or empty, or writes past the end of the new image. */
+  PATCH_OUTSIDE_WINDOW,   /* A copy reads outside the window or the old image. */
+  PATCH_INCOMPLETE,
+  PATCH_WRONG_NEW_IMAGE,
+  PATCH_FLASH_FAILED      /* The update can't go on, and every later call returns this too. */
+} patch_status;
+
+typedef struct {
+  /* These return 0 if they succeed. Each byte of the new image is written once, in order, and a
+   * write must leave the bytes after it readable. So a driver for flash with pages collects a page
+   * before it erases one, and writes its last page before patch_finish is called. */
+  int (*read)(void *context, uint32_t offset, uint8_t *byte);
+  int (*write)(void *context, uint32_t offset, uint8_t byte);
+  void *context;
+  uint32_t flash_size;
+
+  uint8_t *window;      /* The RAM for old bytes. */
+  uint32_t window_size;
+  uint16_t chunk_size;  /* The largest chunk that the device can receive. */
+} patch_device;
+
+/* The fields are the applier's own. */
+typedef struct {
+  patch_device device;
+  int has_header, has_flash_failed;
+  uint32_t chunk_checksum;
+  uint32_t window_size, old_size, new_size, new_checksum; /* From the header. */
+  uint32_t position;                                      /* The next byte to write. */
+} patch_applier;
+
+void patch_init(patch_applier *applier, const patch_device *device);
+
+/* Unless the flash fails, a chunk that's refused changes nothing, so it may be sent again. */
+patch_status patch_feed(patch_applier *applier, const uint8_t *chunk, size_t size);
+
+/* Reads the new image back, and checks it against the header. */
+patch_status patch_finish(patch_applier *applier);
+
+#endif
