@@ -7,3 +7,17 @@ pub type Image = List<u8> where it.size <= max_image_size
 pub type Window = Int where 1 <= it <= max_image_size
 
 pub data Update { old_image: Image, new_image: Image, window: Window }
+
+// The window has `window` bytes, and half of them (rounded down) are behind the write position.
+pub spec fn is_in_window(window: Int, write_position: Int, source: Int) -> Bool {
+  first = write_position - window / 2
+  first <= source < first + window
+}
+
+// Whether a copy that starts writing at `at` finds each of its bytes in the old image, and in the
+// window as it is when that byte is written.
+pub spec fn Update.can_copy(self, at: Int, length: Int, shift: Int) -> Bool {
+  0 <= at + shift
+    and at + shift + length <= @old_image.size
+    and every position in at..at + length { is_in_window(@window, position, position + shift) }
+}

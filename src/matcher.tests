@@ -1,0 +1,56 @@
+import random
+
+fn matches(old_image: [u8], new_image: [u8], window: update.Window) -> List<Match> {
+  job = Update { old_image, new_image, window }
+  var matcher = Matcher.new(job), all = List<Match>(), start = 0
+  while matcher.next(job, start) is some(found) {
+    all.push(found)
+    start = found.at + found.length
+  }
+
+  all
+}
+
+fn noise(size: Size) -> List<u8> {
+  var rng = random.new(1)
+  rng.bytes(size)
+}
+
+test "an unchanged image is one match, even in the smallest window" {
+  expect matches(noise(5000), noise(5000), 1) == [Match { at: 0, length: 5000, shift: 0 }]
+}
+
+test "empty images have no matches" {
+  expect matches("", each("", "abcdefgh"), 16) == []
+  expect matches("abcdefgh", "", 16) == []
+}
+
+test "bytes that moved later are found up to half a window behind, and no further" {
+  window = each(64, 65)
+  image = noise(300)
+  expect matches(image, concat([List.filled(32, u8(0)), image]), window)
+    == [Match { at: 32, length: 300, shift: -32 }]
+  expect matches(image, concat([List.filled(33, u8(0)), image]), window) == []
+}
+
+test "bytes that moved earlier are found up to the window's last byte, and no further" {
+  (window, ahead) = each((64, 31), (65, 32))
+  image = noise(300)
+  expect matches(image, image[ahead..], window)
+    == [Match { at: 0, length: 300 - ahead, shift: ahead }]
+  expect matches(image, image[ahead + 1..], window) == []
+}
+
+test "a match that would cost as much as its bytes is left out" {
+  expect matches("abc1", "abc2", 16) == []
+  expect matches("abcd1", "abcd2", 16) == [Match { at: 0, length: 4, shift: 0 }]
+}
+
+test "a short match gives way to a longer one that starts a byte later" {
+  expect matches("abcd-bcdefghijk", "abcdefghijk", 64) == [Match { at: 1, length: 10, shift: 4 }]
+}
+
+test "the longest of several candidates is chosen" {
+  expect matches("-abcde-abcdefgh-abcdef-", "abcdefgh", 64)
+    == [Match { at: 0, length: 8, shift: 7 }]
+}
