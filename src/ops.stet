@@ -16,6 +16,11 @@ pub type Literal = List<u8> where 1 <= it.size <= max_image_size
 
 pub type Op = copy_old(length: Length, shift: Shift) | insert(Literal)
 
+pub const max_copy_size = 10
+
+// The most bytes that come before an insert's own, if it's short enough for a chunk.
+pub const max_insert_overhead = 3
+
 pub spec fn encoding(op: Op) -> List<u8> {
   match op {
     :copy_old(length, shift) =>

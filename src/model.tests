@@ -1,0 +1,67 @@
+// A slow and obvious device, written from README.md's description of the format. It calls none of
+// the program's code.
+import random
+
+pub data Replay { image: List<u8> = [], inserted: Int = 0 }
+
+fn read_varint(payload: [u8], edit at: Int) -> Int {
+  var number = 0, scale = 1
+  loop {
+    byte = Int(payload[at])
+    at += 1
+    number += byte % 128 * scale
+    scale *= 128
+    if byte < 128 { return number }
+  }
+}
+
+pub fn Replay.run(edit self, old_image: [u8], window: Int, payload: [u8]) {
+  var at = 0
+  while at < payload.size {
+    tag = read_varint(payload, edit at)
+    length = tag / 2
+    if tag % 2 == 0 {
+      @image.extend(payload[at..at + length])
+      @inserted += length
+      at += length
+      continue
+    }
+
+    zigzag = read_varint(payload, edit at)
+    shift = if zigzag % 2 == 0 { zigzag / 2 } else { -(zigzag + 1) / 2 }
+    expect -window <= 2 * shift < window
+    for _ in 0..length { @image.push(old_image[@image.size + shift]) }
+  }
+}
+
+// Images that are generated apart have little in common, so a new one is built from the old one.
+pub type Edit = keep(u8) | skip(u8) | go_back(u8) | add(List<u8>) | pad(u8)
+
+pub data Images { seed: u64, old_size: OldSize, alphabet: Alphabet, edits: List<Edit> }
+pub type OldSize = Int where 0 <= it <= 1000
+pub type Alphabet = Int where 1 <= it <= 256
+
+pub fn Images.old_image(self) -> List<u8> {
+  var rng = random.new(@seed)
+  List.filled_by(@old_size, _ => u8(rng.below(@alphabet)))
+}
+
+pub fn Images.new_image(self) -> List<u8> {
+  old_image = @old_image()
+  var image = List<u8>(), at = 0
+  for change in @edits {
+    match change {
+      :keep(size) => {
+        kept = old_image[at..].first_items(size)
+        image.extend(kept)
+        at += kept.size
+      }
+      :skip(size) => at = min(at + size, old_image.size)
+      :go_back(size) => at = max(at - size, 0)
+      :add(bytes) => image.extend(bytes)
+      :pad(size) => image.grow_by(size, 0)
+    }
+  }
+
+  image + old_image[at..].first_items(100)
+}
