@@ -178,6 +178,7 @@ patch_status patch_feed(patch_applier *applier, const uint8_t *chunk, size_t siz
   patch_status status;
 
   if (applier->has_flash_failed) return PATCH_FLASH_FAILED;
+  if (size > applier->device.chunk_size) return PATCH_DEVICE_TOO_SMALL;
   if (size < SIZE_BYTES + CHECKSUM_BYTES || size - SIZE_BYTES - CHECKSUM_BYTES != le16(chunk)) {
     return PATCH_DAMAGED_CHUNK;
   }

@@ -71,6 +71,12 @@ test "a chunk that's damaged, early or repeated is refused, and the right one st
   expect link.session.feed(second) == "y".bytes
 }
 
+test "a chunk that's larger than the device can receive is refused" {
+  var link = connect(update_to("x"))
+  expect link.send_payload(List.filled(58, u8(0))) fails :bad_operation
+  expect link.send_payload(List.filled(59, u8(0))) fails :device_too_small
+}
+
 fn send_header(header: [u8]) {
   var session = Session.open(device, "abcdefgh"), framer = Framer.new()
   _ = session.feed(framer.frame(header))
