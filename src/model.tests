@@ -65,3 +65,18 @@ pub fn Images.new_image(self) -> List<u8> {
 
   image + old_image[at..].first_items(100)
 }
+
+pub data Applied { replay: Replay, chunk_sizes: List<Int> }
+
+pub fn apply_patch(old_image: [u8], window: Int, patch: [u8]) -> Applied {
+  var replay = Replay {}, chunk_sizes = List<Int>(), at = 0
+  while at < patch.size {
+    size = Int(patch[at]) + 256 * Int(patch[at + 1])
+    if at > 0 { replay.run(old_image, window, patch[at + 2..at + 2 + size]) }
+    chunk_sizes.push(size + 6)
+    at += size + 6
+  }
+
+  expect at == patch.size
+  Applied { replay, chunk_sizes }
+}

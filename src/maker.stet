@@ -1,0 +1,72 @@
+// Makes a whole patch, and has each chunk confirmed as soon as it's made.
+import ./applier { Session }
+import ./checker { Checker, ConfirmedChunk }
+import ./framing { ChunkSize, Framer }
+import ./meaning
+import ./ops { Op }
+import ./packer { Packer }
+import ./update { Update }
+
+pub data Summary {
+  patch_size: Size = 0,
+  chunk_count: Size = 0,
+  inserted: Size = 0,
+  payloads: ProofOnly<List<u8>> = proof_only([]),  // those of all the chunks, end to end
+  operations: ProofOnly<List<Op>> = proof_only([]),
+}
+
+// Passes each chunk to `write`, in order. The patch is whole only if this succeeds.
+pub fn make<E>(
+  update: Update,
+  chunk_size: ChunkSize,
+  write: fn(ConfirmedChunk) fails E,
+) -> Summary {
+  // The patch is the header and then operations that stay in the window and write the new image.
+  claim if succeeds {
+    result.payloads == framing.header(update, chunk_size) + result.operations.flat_map(ops.encoding)
+      and meaning.applied(update, result.operations) == update.new_image
+  }
+
+  claim if succeeds {
+    result.inserted == result.operations.sum(meaning.literal_size)
+  }
+
+  // One applier gets all of the chunks, and ends with the new image.
+  claim Checker.open.calls.size <= 1 except [write]
+  claim before Checker.confirm(_, chunk) { chunk.size <= chunk_size } except [write]
+  claim if succeeds {
+    any Session.finish(_) returned image { image == update.new_image }
+  } except [write]
+
+  var sender = Sender { framer: Framer.new(), checker: Checker.open(update, chunk_size) }
+  header = framing.header(update, chunk_size)
+  write(sender.send(header))
+
+  var packer = Packer.new(update)
+  while packer.next_payload(chunk_size - framing.overhead) is some(payload) {
+    invariant sender.summary.payloads == header + packer.packed.flat_map(ops.encoding)
+
+    write(sender.send(payload))
+  }
+
+  Sender { checker, summary, .. } = take sender
+  checker.finish()
+  Summary { ..summary, inserted: packer.inserted, operations: packer.packed }
+}
+
+type Sender { framer: Framer, checker: Checker, summary: Summary = Summary {} }
+
+fn Sender.send(edit self, payload: [u8]) -> ConfirmedChunk {
+  claim before Checker.confirm(_, chunk) {
+    chunk.size == payload.size + framing.overhead and chunk[2..2 + payload.size] == payload
+  }
+
+  claim if succeeds { @summary.payloads == old @summary.payloads + payload }
+
+  chunk = @framer.frame(payload)
+  confirmed = @checker.confirm(chunk)
+  @summary.patch_size += chunk.size
+  @summary.chunk_count += 1
+  @summary.payloads = proof_only(@summary.payloads + payload)
+  confirmed
+}
