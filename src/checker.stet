@@ -13,6 +13,15 @@ pub type ConfirmedChunk = Confirmed<List<u8>>
 // After one of these, the Checker is of no more use.
 pub type Rejection = refused(Refusal) | wrong_output
 
+pub Rejection is Shown {
+  fn text(self) -> LogLine {
+    match self {
+      :refused(refusal) => "the applier refused it: {refusal.message}"
+      :wrong_output => "the applier's output doesn't match the new image"
+    }
+  }
+}
+
 // One applier, which stays open for the whole patch. Its output so far is the first `matched` bytes
 // of the new image.
 pub type Checker { session: Session, pub readonly new_image: [u8], pub readonly matched: Size }
