@@ -1,0 +1,107 @@
+// harness OLD NEW PATCH WINDOW
+//
+// Runs the applier on its own, as firmware would, for what the command's session can't show: a
+// flash that fails, and hostile chunks whose checksums are right. Each buffer has its exact size,
+// so that a sanitizer sees any access outside it.
+#include <assert.h>
+#include <stdio.h>
+#include <stdlib.h>
+#include <string.h>
+#include "patch_applier.h"
+
+typedef struct { uint8_t *data; size_t size; } Buffer;
+typedef struct { Buffer bytes; long accesses, writes, failing_access; } Flash;
+
+static Buffer old_image, new_image, patch;
+static uint32_t window_size;
+
+static Buffer read_file(const char *path) {
+  FILE *file = fopen(path, "rb");
+  assert(file && fseek(file, 0, SEEK_END) == 0);
+  Buffer buffer = {.size = (size_t)ftell(file)};
+  buffer.data = malloc(buffer.size);
+  rewind(file);
+  assert(fread(buffer.data, 1, buffer.size, file) == buffer.size && fclose(file) == 0);
+  return buffer;
+}
+
+static int read_flash(void *context, uint32_t offset, uint8_t *byte) {
+  Flash *flash = context;
+  if (++flash->accesses == flash->failing_access) return -1;
+  *byte = flash->bytes.data[offset];
+  return 0;
+}
+
+static int write_flash(void *context, uint32_t offset, uint8_t byte) {
+  Flash *flash = context;
+  if (++flash->accesses == flash->failing_access) return -1;
+  assert(offset == flash->writes++);
+  flash->bytes.data[offset] = byte;
+  return 0;
+}
+
+// Gives the chunk a right checksum, and returns it.
+static uint32_t sign(uint8_t *chunk, size_t size, uint32_t previous) {
+  uint32_t state = ~previous;
+  for (size_t i = 0; i < size - 4; i++) {
+    state ^= chunk[i];
+    for (int bit = 0; bit < 8; bit++) state = state & 1 ? (state >> 1) ^ 0xedb88320 : state >> 1;
+  }
+  for (int i = 0; i < 4; i++) chunk[size - 4 + i] = (uint8_t)(~state >> 8 * i);
+  return ~state;
+}
+
+// Fails the given access to the flash, and replaces the given byte of the patch. 0 means neither.
+static patch_status run_update(long failing_access, size_t spoiled_at, uint8_t spoiled_byte) {
+  size_t flash_size = old_image.size > new_image.size ? old_image.size : new_image.size;
+  Flash flash = {.bytes = {calloc(flash_size, 1), flash_size}, .failing_access = failing_access};
+  memcpy(flash.bytes.data, old_image.data, old_image.size);
+  patch_device device = {
+    read_flash, write_flash, &flash, (uint32_t)flash_size, malloc(window_size), window_size, 64,
+  };
+  patch_applier applier;
+  patch_init(&applier, &device);
+
+  uint32_t checksum = 0;
+  for (size_t at = 0, size; at < patch.size; at += size) {
+    size = patch.data[at] + 256u * patch.data[at + 1] + 6;
+    uint8_t *chunk = memcpy(malloc(size), patch.data + at, size);
+    if (spoiled_at > 0 && at <= spoiled_at && spoiled_at < at + size) chunk[spoiled_at - at] = spoiled_byte;
+    checksum = sign(chunk, size, checksum);
+
+    long writes_before = flash.writes;
+    patch_status status = patch_feed(&applier, chunk, size);
+    if (status != PATCH_OK && status != PATCH_FLASH_FAILED) assert(flash.writes == writes_before);
+    free(chunk);
+  }
+
+  patch_status status = patch_finish(&applier);
+  if (status == PATCH_OK) assert(memcmp(flash.bytes.data, new_image.data, new_image.size) == 0);
+
+  // A failure is always reported, and the flash is left alone after it.
+  int has_failed = failing_access > 0 && flash.accesses >= failing_access;
+  assert(has_failed == (status == PATCH_FLASH_FAILED));
+  if (has_failed) assert(flash.accesses == failing_access);
+
+  free(flash.bytes.data);
+  free(device.window);
+  return status;
+}
+
+int main(int count, char **arguments) {
+  assert(count == 5);
+  old_image = read_file(arguments[1]);
+  new_image = read_file(arguments[2]);
+  patch = read_file(arguments[3]);
+  window_size = (uint32_t)atoi(arguments[4]);
+
+  assert(run_update(0, 0, 0) == PATCH_OK);
+
+  long failing_access = 1;
+  while (run_update(failing_access, 0, 0) != PATCH_OK) failing_access++;
+
+  for (size_t at = 1; at < patch.size; at++) {
+    for (int byte = 0; byte < 256; byte++) run_update(0, at, (uint8_t)byte);
+  }
+  return 0;
+}
