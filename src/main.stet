@@ -48,9 +48,8 @@ fn run(options: Options) {
   var summary = Summary {}
   checker.save(out, write => summary = maker.make(update, options.chunk_size, write))
 
-  Console.print(
-    "patch size: {summary.patch_size} bytes in {summary.chunk_count.with_noun("chunk", "chunks")}"
-  )
+  chunks = if summary.chunk_count == 1 { "chunk" } else { "chunks" }
+  Console.print("patch size: {summary.patch_size} bytes in {summary.chunk_count} {chunks}")
   Console.print("inserted literally: {summary.inserted} of {update.new_image.size} bytes")
 }
 

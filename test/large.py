@@ -1,0 +1,80 @@
+#!/usr/bin/env python3
+# Runs the built program, $PROGRAM, on images far larger than a device's, and applies each patch
+# with a reader that's written from README.md.
+import os
+import random
+import struct
+import subprocess
+import zlib
+from pathlib import Path
+
+
+def read_varint(payload, at):
+    number = bits = 0
+    while True:
+        number |= (payload[at] & 0x7F) << bits
+        at, bits = at + 1, bits + 7
+        if payload[at - 1] < 0x80:
+            return number, at
+
+
+def payloads(patch):
+    at = checksum = 0
+    while at < len(patch):
+        end = at + 2 + struct.unpack_from("<H", patch, at)[0]
+        checksum = zlib.crc32(patch[at:end], checksum)
+        assert struct.unpack_from("<I", patch, end)[0] == checksum and end + 4 - at <= 1024
+        yield patch[at + 2 : end]
+        at = end + 4
+
+
+# Returns how many bytes were inserted.
+def check(old, new, window):
+    Path("old").write_bytes(old)
+    Path("new").write_bytes(new)
+    report = subprocess.check_output([os.environ["PROGRAM"], "old", "new", "-w", str(window), "-o", "patch"])
+    patch = Path("patch").read_bytes()
+    header, *rest = payloads(patch)
+    assert header == struct.pack("<4sH5I", b"WBP1", 1024, window, len(old), zlib.crc32(old), len(new), zlib.crc32(new))
+
+    image, inserted = bytearray(), 0
+    for payload in rest:
+        at = 0
+        while at < len(payload):
+            tag, at = read_varint(payload, at)
+            length = tag // 2
+            if tag % 2 == 0:
+                image += payload[at : at + length]
+                at, inserted = at + length, inserted + length
+            else:
+                zigzag, at = read_varint(payload, at)
+                shift = (zigzag >> 1) ^ -(zigzag & 1)
+                source = len(image) + shift
+                assert -window <= 2 * shift < window and 0 <= source <= len(old) - length
+                image += old[source : source + length]
+
+    assert image == new
+    assert report.decode() == (
+        f"patch size: {len(patch)} bytes in {len(rest) + 1} chunks\n"
+        f"inserted literally: {inserted} of {len(new)} bytes\n"
+    )
+    return inserted
+
+
+rng = random.Random(1)
+old = rng.randbytes(16 << 20)
+
+# Code that has moved by 2000 bytes, with an address changed every 100.
+moved = bytearray(old)
+changed = range(50, len(old), 100)
+for at in changed:
+    moved[at] ^= 1
+new = rng.randbytes(2000) + moved
+
+assert check(old, new, 4096) == 2000 + len(changed)
+assert check(old, new, 0xFFFF_FFFF) == 2000 + len(changed)
+assert check(old, new, 2048) > 0.999 * len(new)
+
+# The slowest kind of input that we know of: every candidate in the window matches, but only briefly.
+size = 2 << 20
+assert check(b"\xff" * (5 * size // 4), b"\xff\xff\xff\xff\x01" * (size // 4), 4096) == size // 4
