@@ -32,7 +32,7 @@ pub fn make<E>(
   }
 
   // One applier gets all of the chunks, and ends with the new image.
-  claim Checker.open.calls.size <= 1 except [write]
+  claim Session.open.calls.size <= 1 except [write]
   claim before Checker.confirm(_, chunk) { chunk.size <= chunk_size } except [write]
   claim if succeeds {
     any Session.finish(_) returned image { image == update.new_image }
