@@ -13,3 +13,11 @@
 4. Applying the whole patch to the old image gives exactly the new image.
 5. A run that fails never leaves part of a patch in the patch file, and no run changes either image.
 6. A device writes nothing for a patch that isn't meant for it, or for a chunk that's damaged or out of order.
+
+## Other rules
+- An image or a window may have up to 4,294,967,295 bytes, since the format counts in 32 bits. Either image may be empty.
+- `--out` may not be one of the images, even through a link. Nor may it be a pipe, since part of a patch couldn't be taken back.
+- The patch size that's reported is the file's, with its header and checksums.
+- A device refuses a patch at its header if it has less window, chunk or flash space than the patch names. It may have more.
+- If the new image is shorter than the old one, the flash after its end is left as it was.
+- The checksums catch accidents, and not forgery. A patch isn't signed.
