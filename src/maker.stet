@@ -44,6 +44,7 @@ pub fn make<E>(
 
   var packer = Packer.new(update)
   while packer.next_payload(chunk_size - framing.overhead) is some(payload) {
+    // What has been sent is the header and the operations packed so far.
     invariant sender.summary.payloads == header + packer.packed.flat_map(ops.encoding)
 
     write(sender.send(payload))

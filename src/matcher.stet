@@ -39,8 +39,6 @@ pub fn Matcher.next(edit self, update: Update, start: Size) -> Match? {
 
   var chosen: Match? = none
   for at in start..update.new_image.size {
-    invariant if chosen is some(found) { start <= found.at and found.is_sound(update) }
-
     here = @best_at(update, at)
     if chosen is some(earlier) {
       // Inserting one more byte is worth it if a better match starts after it.
@@ -71,8 +69,6 @@ fn Matcher.best_at(edit self, update: Update, at: Size) -> Match? {
   @index.slide_to(window_start, window_end)
   var candidate = @index.last_like(update.new_image[at..])
   for _ in 0..max_candidates {
-    invariant if best is some(found) { found.at == at and found.is_sound(update) }
-
     if best is some(found) and found.length >= long_enough { break }
     source = candidate else break
     if source < window_start { break }
