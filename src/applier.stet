@@ -31,3 +31,9 @@ pub port Applier {
   // Returns all of the new image, as it's found in the flash.
   Session.finish(take self) -> List<u8> fails Refusal
 }
+
+// For claims: all the chunks that the applier has been fed so far, end to end.
+pub spec fn fed() -> [u8] { Session.feed.calls.flat_map(call => call.args.chunk) }
+
+// For claims: all that those chunks have made it write.
+pub spec fn output() -> [u8] { Session.feed.calls.flat_map(call => call.result else []) }

@@ -10,6 +10,11 @@ pub sealed Confirmed
 
 pub type ConfirmedChunk = Confirmed<List<u8>>
 
+// Whether this is the last chunk that the applier was fed, and it wasn't refused.
+pub spec fn was_last_taken(chunk: ConfirmedChunk) -> Bool {
+  last Session.feed(_, fed) returned _ and fed == contents(chunk)
+}
+
 // After one of these, the Checker is of no more use.
 pub type Rejection = refused(Refusal) | wrong_output
 
@@ -49,11 +54,8 @@ pub fn Checker.confirm(edit self, chunk: [u8]) -> ConfirmedChunk {
   claim @new_image == old @new_image
 
   // What's sealed is what was fed, and it made the applier write the next part of the new image.
-  claim if succeeds {
-    any Session.feed(_, fed) returned written {
-      fed == chunk and contents(result) == chunk and written == @new_image[old @matched..@matched]
-    }
-  }
+  claim if succeeds { was_last_taken(result) and applier.fed() == chunk }
+  claim if succeeds { applier.output() == @new_image[old @matched..@matched] }
 
   written = @session.feed(chunk) catch refusal { fail Rejection.refused(refusal) }
   if not @new_image[@matched..].starts_with(written) { fail Rejection.wrong_output }
@@ -74,7 +76,10 @@ pub fn Checker.finish(take self) {
 // Writes the chunks that `fill` passes to its argument. The file is replaced only if `fill`
 // succeeds.
 pub fn save<E>(path: Path, fill: fn(fn(ConfirmedChunk) fails io.Error) fails E | io.Error) {
-  io.save_with(path, add => fill(chunk => add(contents(chunk))))
+  io.save_with(path, add => fill(chunk => append(contents(chunk), add)))
 }
+
+// Claims can't name the calls of `add`, so they name these. Don't call `add` anywhere else.
+fn append(bytes: [u8], add: fn([u8]) fails io.Error) { add(bytes) }
 
 fn contents(chunk: ConfirmedChunk) -> [u8] { reveal chunk }

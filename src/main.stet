@@ -1,6 +1,7 @@
 // patchmaker OLD NEW --window BYTES --out PATCH [--chunk-size BYTES]
 import cli
 import io
+import ./applier { Session }
 import ./checker
 import ./framing { ChunkSize }
 import ./maker { Summary }
@@ -9,6 +10,7 @@ import ./update { Image, Update, Window }
 
 // The only way to write a file is the one that takes confirmed chunks.
 claim never uses files except [files.read, checker.save]
+claim never uses checker.save except [save_patch]
 
 // Makes a patch that updates the image OLD to NEW in place, on a device that holds only a window of
 // OLD in RAM.
@@ -45,8 +47,32 @@ fn run(options: Options) {
     window: options.window,
   }
 
+  save_patch(out, update, options.chunk_size)
+}
+
+fn save_patch(out: Path, update: Update, chunk_size: ChunkSize) {
+  // The file is given a chunk only if it's the latest that the applier took, all the earlier ones
+  // have been given once, and the applier's output so far matches the new image.
+  claim before checker.append(bytes, _) {
+    checker.append.calls.size == Session.feed.calls.size - 1
+      and last Session.feed(_, chunk) returned _
+      and chunk == bytes
+      and applier.output().is_prefix_of(update.new_image)
+  }
+
+  // None is left out, so the bytes that are saved are `applier.fed()`.
+  claim if succeeds {
+    checker.append.calls.size == Session.feed.calls.size
+      and checker.append never failed
+      and io.save_with returned _
+  }
+
+  claim never uses files except [io.save_with]
+  claim io.save_with.calls.size <= 1
+  claim before io.save_with(path, _, _) { path == out }
+
   var summary = Summary {}
-  checker.save(out, write => summary = maker.make(update, options.chunk_size, write))
+  checker.save(out, write => summary = maker.make(update, chunk_size, write))
 
   chunks = if summary.chunk_count == 1 { "chunk" } else { "chunks" }
   Console.print("patch size: {summary.patch_size} bytes in {summary.chunk_count} {chunks}")

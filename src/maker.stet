@@ -31,6 +31,11 @@ pub fn make<E>(
     result.inserted == result.operations.sum(meaning.literal_size)
   }
 
+  // The summary counts what the applier was fed.
+  claim if succeeds {
+    result.patch_size == applier.fed().size and result.chunk_count == Session.feed.calls.size
+  }
+
   // One applier gets all of the chunks, and ends with the new image.
   claim Session.open.calls.size <= 1 except [write]
   claim before Checker.confirm(_, chunk) { chunk.size <= chunk_size } except [write]
@@ -46,6 +51,10 @@ pub fn make<E>(
   while packer.next_payload(chunk_size - framing.overhead) is some(payload) {
     // What has been sent is the header and the operations packed so far.
     invariant sender.summary.payloads == header + packer.packed.flat_map(ops.encoding)
+    invariant sender.summary.patch_size == applier.fed().size
+    invariant sender.summary.chunk_count == Session.feed.calls.size
+    invariant sender.checker.new_image == update.new_image
+    invariant applier.output() == update.new_image[..sender.checker.matched]
 
     write(sender.send(payload))
   }
@@ -63,6 +72,15 @@ fn Sender.send(edit self, payload: [u8]) -> ConfirmedChunk {
   }
 
   claim if succeeds { @summary.payloads == old @summary.payloads + payload }
+
+  claim Session.feed.calls.size == 1
+  claim if succeeds { checker.was_last_taken(result) }
+  claim @checker.new_image == old @checker.new_image
+  claim if succeeds {
+    @summary.patch_size == old @summary.patch_size + applier.fed().size
+      and @summary.chunk_count == old @summary.chunk_count + 1
+      and applier.output() == @checker.new_image[old @checker.matched..@checker.matched]
+  }
 
   chunk = @framer.frame(payload)
   confirmed = @checker.confirm(chunk)
