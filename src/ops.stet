@@ -3,6 +3,7 @@
 // An operation starts with a varint, which is twice its length, plus one if it's a copy. A copy
 // goes on with its shift, as a zigzag varint, and an insert with its bytes.
 import leb128
+import ./format
 
 // A device counts bytes in 32 bits.
 pub const max_image_size = 0xffff_ffff
@@ -48,24 +49,37 @@ pub fn encode(op: Op) -> List<u8> {
 }
 
 // Returns the operation at the start of the input and how many bytes it takes up, or none if there
-// isn't a whole one.
+// isn't a whole one. The command doesn't call this. It's how tests compare the C decoder with the
+// one that the claims are about.
 pub fn decode(input: [u8]) -> (Op, Size)? {
+  claim result == format.first_operation(input)
   claim every op: Op {
     if input.starts_with(encoding(op)) {
       result is some((decoded, size)) and decoded == op and size == encoding(op).size
     }
+  } by {
+    format.operation_reads_back(op, input[encoding(op).size..])
   }
 
   var at = 0
-  tag = try leb128.read(input, edit at)
+  tag = try read_varint(input, edit at)
   length = try Length.of(Int(tag / 2))
   if tag % 2 == 1 {
-    shift = try Shift.of(leb128.from_zigzag(try leb128.read(input, edit at)))
+    zigzag = try read_varint(input, edit at)
+    proof format.zigzag_agrees(zigzag)
+    shift = try Shift.of(leb128.from_zigzag(zigzag))
     return (:copy_old(length, shift), at)
   }
 
   bytes = try input.slice(at, at + length)
   (:insert(copy bytes), at + length)
+}
+
+// A device reads at most five bytes of a varint, even if the rest are only padding.
+fn read_varint(input: [u8], edit at: Int) -> u64? {
+  start = at
+  number = try leb128.read(input, edit at)
+  if at - start <= 5 { number } else { none }
 }
 
 // Encoding an operation and decoding it again gives back the same operation.

@@ -23,3 +23,9 @@ test "a length of zero, or a number that a device can't hold, is refused" {
   expect decode([0x81, 0x80, 0x80, 0x80, 0x20, 0]) is none
   expect decode([3, 0x80, 0x80, 0x80, 0x80, 0x20]) is none
 }
+
+test "a varint may be padded to five bytes, and no further" {
+  expect decode([0x83, 0x80, 0x80, 0x80, 0, 0x81, 0x80, 0x80, 0x80, 0]) == (:copy_old(1, -1), 10)
+  expect decode([0x83, 0x80, 0x80, 0x80, 0x80, 0, 1]) is none
+  expect decode([3, 0x81, 0x80, 0x80, 0x80, 0x80, 0]) is none
+}

@@ -1,4 +1,5 @@
 // Turns an update into operations, and packs them into payloads, one payload at a time.
+import ./format
 import ./matcher { Match, Matcher }
 import ./meaning
 import ./ops { Op }
@@ -37,14 +38,23 @@ pub fn Packer.next_payload(edit self, room: Room) -> List<u8>? {
   claim @packed.flat_map(ops.encoding) == (old @packed).flat_map(ops.encoding) + (result else [])
   claim if result is some(payload) { payload.size <= room and @position > old @position }
 
-  if @position == @update.new_image.size { return none }
-  var payload = List<u8>()
-  while @position < @update.new_image.size and room - payload.size >= ops.max_copy_size {
-    invariant @packed.flat_map(ops.encoding) == (old @packed).flat_map(ops.encoding) + payload
-
-    payload.append(ops.encode(@next_op(room - payload.size)))
+  // No operation is split between payloads.
+  claim if result is some(payload) {
+    format.operations_in(payload) is some(added) and @packed == old @packed + added
   }
 
+  if @position == @update.new_image.size { return none }
+  var payload = List<u8>()
+  spec var added = List<Op>()
+  while @position < @update.new_image.size and room - payload.size >= ops.max_copy_size {
+    invariant @packed == old @packed + added and payload == added.flat_map(ops.encoding)
+
+    op = @next_op(room - payload.size)
+    payload.append(ops.encode(op))
+    spec added = added + [op]
+  }
+
+  proof format.operations_read_back(added)
   payload
 }
 

@@ -1,0 +1,43 @@
+// The reader in format.stet reads back what this program writes.
+part of format
+
+pub proof fn zigzag_agrees(number: u64) { claim from_zigzag(number) == leb128.from_zigzag(number) }
+
+proof fn zigzag_reads_back(shift: ops.Shift) {
+  claim leb128.zigzag(shift) < 1 << 35 and from_zigzag(leb128.zigzag(shift)) == shift
+
+  zigzag_agrees(leb128.zigzag(shift))
+}
+
+proof fn varint_reads_back(number: Int, rest: [u8]) {
+  require 0 <= number < 1 << 35
+  claim first_varint(leb128.encoding(number) + rest) == (number, leb128.encoding(number).size)
+
+  prove leb128.encoding(number).size <= 5 by { unfold leb128.encoding(number) 5 }
+
+  leb128.reads_back(leb128.encoding(number) + rest, u64(number))
+}
+
+pub proof fn operation_reads_back(op: Op, rest: [u8]) {
+  claim first_operation(ops.encoding(op) + rest) is some((found, size))
+    and found == op
+    and size == ops.encoding(op).size
+
+  if op is :copy_old(length, shift) {
+    zigzag = Int(leb128.zigzag(shift))
+    zigzag_reads_back(shift)
+    varint_reads_back(2 * length + 1, leb128.encoding(zigzag) + rest)
+    varint_reads_back(zigzag, rest)
+  }
+
+  if op is :insert(bytes) { varint_reads_back(2 * bytes.size, bytes + rest) }
+}
+
+pub proof fn operations_read_back(operations: [Op]) {
+  claim operations_in(operations.flat_map(ops.encoding)) == operations
+
+  if operations.first() is some(op) {
+    operation_reads_back(op, operations[1..].flat_map(ops.encoding))
+    operations_read_back(operations[1..])
+  }
+}
