@@ -1,7 +1,9 @@
 // How a device reads a patch's bytes, as README.md describes them. This is only for claims, and
 // calls none of the code that writes a patch.
+import crc
 import leb128
 import ./ops { Op, max_image_size }
+import ./update { Update }
 
 part proofs/format
 
@@ -40,4 +42,34 @@ pub spec fn operations_in(payload: [u8]) -> [Op]? {
   if payload.is_empty() { return some([]) }
   (op, size) = try first_operation(payload)
   [op] + try operations_in(payload[size..])
+}
+
+pub spec fn is_header(payload: [u8], update: Update, chunk_size: Int) -> Bool {
+  opaque
+
+  payload.size == 26
+    and payload[..4] == "WBP1".bytes
+    and number_at(payload, 4, 2) == chunk_size
+    and number_at(payload, 6, 4) == update.window
+    and number_at(payload, 10, 4) == update.old_image.size
+    and number_at(payload, 14, 4) == crc.crc32_of(0, update.old_image)
+    and number_at(payload, 18, 4) == update.new_image.size
+    and number_at(payload, 22, 4) == crc.crc32_of(0, update.new_image)
+}
+
+// The payload of the chunk at the start of the input, and its checksum, which has to carry on from
+// the previous one.
+pub spec fn first_chunk(input: [u8], previous: u32) -> ([u8], u32)? {
+  opaque
+
+  claim if result is some((payload, _)) { payload.size + 6 <= input.size }
+
+  end = 2 + try number_at(input, 0, 2)
+  stored = try number_at(input, end, 4)
+  checksum = crc.crc32_of(previous, input[..end])
+  if stored == checksum { (input[2..end], checksum) } else { none }
+}
+
+spec fn number_at(input: [u8], at: Int, size: Int) -> Int? {
+  if 0 <= at <= at + size <= input.size { little_endian(input[at..at + size]) } else { none }
 }

@@ -2,6 +2,7 @@
 // a CRC-32. The first payload is a header, and the others hold whole operations. Numbers are
 // little-endian.
 import crc
+import ./format
 import ./update { Update }
 
 // The bytes of a chunk that aren't its payload.
@@ -12,6 +13,7 @@ pub type ChunkSize = Int where 32 <= it <= 0xffff
 
 // Tells a device all that it needs to refuse a patch before it has overwritten anything.
 pub fn header(update: Update, chunk_size: ChunkSize) -> List<u8> {
+  claim format.is_header(result, update, chunk_size)
   claim result.size + overhead <= chunk_size
 
   var out = copy "WBP1".bytes
@@ -29,7 +31,7 @@ fn put_size_and_checksum(edit out: List<u8>, image: [u8]) {
 
 // Each chunk's checksum carries on from the one before, so that a device notices a chunk that's
 // lost, repeated or out of order.
-pub type Framer { checksum: u32 }
+pub type Framer { pub readonly checksum: u32 }
 
 pub fn Framer.new() -> Framer { Framer { checksum: 0 } }
 
@@ -37,7 +39,7 @@ pub fn Framer.frame(edit self, payload: [u8]) -> List<u8> {
   require payload.size <= 0xffff
 
   claim result.size == payload.size + overhead
-  claim result[2..2 + payload.size] == payload
+  claim format.first_chunk(result, old @checksum) == (payload, @checksum)
 
   var chunk = List<u8>()
   chunk.put_le16(u16(payload.size))

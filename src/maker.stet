@@ -56,7 +56,9 @@ pub fn make<E>(
     invariant sender.checker.new_image == update.new_image
     invariant applier.output() == update.new_image[..sender.checker.matched]
 
-    write(sender.send(payload))
+    chunk = sender.send(payload)
+    prove applier.output() == update.new_image[..sender.checker.matched]
+    write(chunk)
   }
 
   Sender { checker, summary, .. } = take sender

@@ -41,3 +41,22 @@ pub proof fn operations_read_back(operations: [Op]) {
     operations_read_back(operations[1..])
   }
 }
+
+proof fn le16_agrees(input: [u8], at: Int) {
+  about number_at(input, at, 2)
+  claim if 0 <= at and at + 2 <= input.size {
+    number_at(input, at, 2) == input[at] + 256 * input[at + 1]
+  }
+
+  if 0 <= at and at + 2 <= input.size { unfold little_endian(input[at..at + 2]) 3 }
+}
+
+proof fn le32_agrees(input: [u8], at: Int) {
+  about number_at(input, at, 4)
+  claim if 0 <= at and at + 4 <= input.size {
+    number_at(input, at, 4)
+      == input[at] + 256 * (input[at + 1] + 256 * (input[at + 2] + 256 * input[at + 3]))
+  }
+
+  if 0 <= at and at + 4 <= input.size { unfold little_endian(input[at..at + 4]) 5 }
+}
