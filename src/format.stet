@@ -2,10 +2,56 @@
 // calls none of the code that writes a patch.
 import crc
 import leb128
+import ./meaning
 import ./ops { Op, max_image_size }
 import ./update { Update }
 
 part proofs/format
+
+// What a device has found in the chunks so far.
+pub spec data Patch {
+  header: List<u8> = [],
+  operations: List<Op> = [],
+  chunk_count: Int = 0,
+  largest_chunk: Int = 0,
+  checksum: u32 = 0,
+}
+
+// Whether a device with this window and chunk size takes the patch, and ends with the new image.
+pub spec fn Patch.performs(self, update: Update, chunk_size: Int) -> Bool {
+  is_header(@header, update, chunk_size)
+    and @largest_chunk <= chunk_size
+    and meaning.applied(update, @operations) == update.new_image
+}
+
+// It's none unless the file is all whole chunks, whose checksums and operations are valid.
+pub spec fn patch_in(file: [u8]) -> Patch? {
+  opaque
+
+  claim if file.is_empty() { result == Patch {} }
+
+  Patch {}.followed_by(file)
+}
+
+spec fn Patch.followed_by(self, input: [u8]) -> Patch? {
+  decreases input.size
+
+  if input.is_empty() { return self }
+  (payload, checksum) = try first_chunk(input, @checksum)
+  (try @with_chunk(payload, checksum)).followed_by(input[payload.size + 6..])
+}
+
+pub spec fn Patch.with_chunk(self, payload: [u8], checksum: u32) -> Patch? {
+  next = Patch {
+    ..self,
+    chunk_count: @chunk_count + 1,
+    largest_chunk: max(@largest_chunk, payload.size + 6),
+    checksum,
+  }
+
+  if @chunk_count == 0 { return Patch { ..next, header: payload } }
+  Patch { ..next, operations: @operations + try operations_in(payload) }
+}
 
 // The number at the start of the input, and its size.
 spec fn first_varint(input: [u8]) -> (Int, Int)? {

@@ -3,6 +3,7 @@ import cli
 import io
 import ./applier { Session }
 import ./checker
+import ./format
 import ./framing { ChunkSize }
 import ./maker { Summary }
 import ./ops
@@ -65,6 +66,11 @@ fn save_patch(out: Path, update: Update, chunk_size: ChunkSize) {
     checker.append.calls.size == Session.feed.calls.size
       and checker.append never failed
       and io.save_with returned _
+  }
+
+  // Those bytes turn the old image into exactly the new one.
+  claim if succeeds {
+    format.patch_in(applier.fed()) is some(patch) and patch.performs(update, chunk_size)
   }
 
   claim never uses files except [io.save_with]

@@ -1,18 +1,21 @@
 // Makes a whole patch, and has each chunk confirmed as soon as it's made.
 import ./applier { Session }
 import ./checker { Checker, ConfirmedChunk }
+import ./format { Patch }
 import ./framing { ChunkSize, Framer }
 import ./meaning
-import ./ops { Op }
 import ./packer { Packer }
 import ./update { Update }
 
-pub data Summary {
-  patch_size: Size = 0,
-  chunk_count: Size = 0,
-  inserted: Size = 0,
-  payloads: ProofOnly<List<u8>> = proof_only([]),  // those of all the chunks, end to end
-  operations: ProofOnly<List<Op>> = proof_only([]),
+pub data Summary { patch_size: Size = 0, chunk_count: Size = 0, inserted: Size = 0 }
+
+// Whether the file is a patch that performs the update, and the summary is true of it.
+pub spec fn Summary.describes(self, file: [u8], update: Update, chunk_size: Int) -> Bool {
+  format.patch_in(file) is some(patch)
+    and patch.performs(update, chunk_size)
+    and @patch_size == file.size
+    and @chunk_count == patch.chunk_count
+    and @inserted == patch.operations.sum(meaning.literal_size)
 }
 
 // Passes each chunk to `write`, in order. The patch is whole only if this succeeds.
@@ -21,20 +24,8 @@ pub fn make<E>(
   chunk_size: ChunkSize,
   write: fn(ConfirmedChunk) fails E,
 ) -> Summary {
-  // The patch is the header and then operations that stay in the window and write the new image.
-  claim if succeeds {
-    result.payloads == framing.header(update, chunk_size) + result.operations.flat_map(ops.encoding)
-      and meaning.applied(update, result.operations) == update.new_image
-  }
-
-  claim if succeeds {
-    result.inserted == result.operations.sum(meaning.literal_size)
-  }
-
-  // The summary counts what the applier was fed.
-  claim if succeeds {
-    result.patch_size == applier.fed().size and result.chunk_count == Session.feed.calls.size
-  }
+  claim if succeeds { result.describes(applier.fed(), update, chunk_size) }
+  claim if succeeds { result.chunk_count == Session.feed.calls.size }
 
   // One applier gets all of the chunks, and ends with the new image.
   claim Session.open.calls.size <= 1 except [write]
@@ -49,10 +40,11 @@ pub fn make<E>(
 
   var packer = Packer.new(update)
   while packer.next_payload(chunk_size - framing.overhead) is some(payload) {
-    // What has been sent is the header and the operations packed so far.
-    invariant sender.summary.payloads == header + packer.packed.flat_map(ops.encoding)
-    invariant sender.summary.patch_size == applier.fed().size
-    invariant sender.summary.chunk_count == Session.feed.calls.size
+    // What has been sent reads as the header and the operations packed so far.
+    invariant sender.sent == applier.fed() and sender.is_in_step()
+    invariant sender.patch.header == header and sender.patch.operations == packer.packed
+    invariant sender.patch.largest_chunk <= chunk_size
+    invariant sender.summary.chunk_count == Session.feed.calls.size > 0
     invariant sender.checker.new_image == update.new_image
     invariant applier.output() == update.new_image[..sender.checker.matched]
 
@@ -63,31 +55,47 @@ pub fn make<E>(
 
   Sender { checker, summary, .. } = take sender
   checker.finish()
-  Summary { ..summary, inserted: packer.inserted, operations: packer.packed }
+  Summary { ..summary, inserted: packer.inserted }
 }
 
-type Sender { framer: Framer, checker: Checker, summary: Summary = Summary {} }
+type Sender {
+  framer: Framer,
+  checker: Checker,
+  summary: Summary = Summary {},
+  sent: ProofOnly<List<u8>> = proof_only([]),      // all the chunks so far, end to end
+  patch: ProofOnly<Patch> = proof_only(Patch {}),  // what a device reads in them
+}
+
+spec fn Sender.is_in_step(self) -> Bool {
+  format.patch_in(@sent) == @patch
+    and @framer.checksum == @patch.checksum
+    and @summary.patch_size == @sent.size
+    and @summary.chunk_count == @patch.chunk_count
+}
 
 fn Sender.send(edit self, payload: [u8]) -> ConfirmedChunk {
-  claim before Checker.confirm(_, chunk) {
-    chunk.size == payload.size + framing.overhead and chunk[2..2 + payload.size] == payload
-  }
+  proved require @is_in_step()
+  proved require @patch.chunk_count == 0 or format.operations_in(payload) is not none
 
-  claim if succeeds { @summary.payloads == old @summary.payloads + payload }
-
+  claim before Checker.confirm(_, chunk) { chunk.size == payload.size + framing.overhead }
   claim Session.feed.calls.size == 1
-  claim if succeeds { checker.was_last_taken(result) }
   claim @checker.new_image == old @checker.new_image
   claim if succeeds {
-    @summary.patch_size == old @summary.patch_size + applier.fed().size
-      and @summary.chunk_count == old @summary.chunk_count + 1
+    checker.was_last_taken(result)
+      and @sent == old @sent + applier.fed()
       and applier.output() == @checker.new_image[old @checker.matched..@checker.matched]
+  }
+
+  claim if succeeds {
+    @is_in_step() and (old @patch).with_chunk(payload, @framer.checksum) == @patch
   }
 
   chunk = @framer.frame(payload)
   confirmed = @checker.confirm(chunk)
   @summary.patch_size += chunk.size
   @summary.chunk_count += 1
-  @summary.payloads = proof_only(@summary.payloads + payload)
+  proof format.reads_one_more_chunk(@sent, chunk)
+  @sent = proof_only(@sent + chunk)
+  @patch = proof_only(format.patch_in(@sent) else @patch)
   confirmed
 }

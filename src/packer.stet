@@ -35,7 +35,7 @@ pub fn Packer.new(update: Update) -> Packer {
 pub fn Packer.next_payload(edit self, room: Room) -> List<u8>? {
   claim @update == old @update
   claim (result is none) == (meaning.applied(@update, old @packed) == @update.new_image)
-  claim @packed.flat_map(ops.encoding) == (old @packed).flat_map(ops.encoding) + (result else [])
+  claim if result is none { @packed == old @packed }
   claim if result is some(payload) { payload.size <= room and @position > old @position }
 
   // No operation is split between payloads.

@@ -60,3 +60,38 @@ proof fn le32_agrees(input: [u8], at: Int) {
 
   if 0 <= at and at + 4 <= input.size { unfold little_endian(input[at..at + 4]) 5 }
 }
+
+proof fn chunk_ignores_rest(input: [u8], rest: [u8], previous: u32) {
+  require first_chunk(input, previous) is not none
+  claim first_chunk(input + rest, previous) == first_chunk(input, previous)
+
+  unfold first_chunk(input, previous)
+  unfold first_chunk(input + rest, previous)
+}
+
+proof fn reading_resumes(start: Patch, input: [u8], rest: [u8]) {
+  decreases input.size
+  claim if start.followed_by(input) is some(patch) {
+    start.followed_by(input + rest) == patch.followed_by(rest)
+  }
+
+  if first_chunk(input, start.checksum) is some((payload, checksum)) {
+    chunk_ignores_rest(input, rest, start.checksum)
+    prove (input + rest)[payload.size + 6..] == input[payload.size + 6..] + rest
+    if start.with_chunk(payload, checksum) is some(next) {
+      reading_resumes(next, input[payload.size + 6..], rest)
+    }
+  }
+}
+
+pub proof fn reads_one_more_chunk(file: [u8], chunk: [u8]) {
+  claim if patch_in(file) is some(patch)
+      and first_chunk(chunk, patch.checksum) is some((payload, checksum))
+      and chunk.size == payload.size + 6 {
+    patch_in(file + chunk) == patch.with_chunk(payload, checksum)
+  }
+
+  unfold patch_in(file)
+  unfold patch_in(file + chunk)
+  reading_resumes(Patch {}, file, chunk)
+}
