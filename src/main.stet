@@ -3,7 +3,6 @@ import cli
 import io
 import ./applier { Session }
 import ./checker
-import ./format
 import ./framing { ChunkSize }
 import ./maker { Summary }
 import ./ops
@@ -12,6 +11,7 @@ import ./update { Image, Update, Window }
 // The only way to write a file is the one that takes confirmed chunks.
 claim never uses files except [files.read, checker.save]
 claim never uses checker.save except [save_patch]
+claim never uses save_patch except [run]
 
 // Makes a patch that updates the image OLD to NEW in place, on a device that holds only a window of
 // OLD in RAM.
@@ -35,7 +35,37 @@ type OutputIsInput {}
 
 fn read_image(path: Path) -> Image { io.read(path, max_bytes: ops.max_image_size) }
 
+spec fn was_read(file: cli.File, image: [u8]) -> Bool {
+  any io.read(path, _) returned contents { path == file.path() and contents == image }
+}
+
 fn run(options: Options) {
+  // The patch is the one that the command line asks for.
+  claim before save_patch(out, update, chunk_size) {
+    out == options.out.path()
+      and was_read(options.old_file, update.old_image)
+      and was_read(options.new_file, update.new_image)
+      and update.window == options.window
+      and chunk_size == options.chunk_size
+  }
+
+  // It doesn't replace either image.
+  claim before save_patch(out, _, _) {
+    io.is_same_file(out, options.old_file.path()) returned false
+      and io.is_same_file(out, options.new_file.path()) returned false
+  }
+
+  // It's saved once, and the report gives its numbers.
+  claim save_patch.calls.size <= 1
+  claim if succeeds {
+    any save_patch(_, update, _) returned summary {
+      noun = if summary.chunk_count == 1 { "chunk" } else { "chunks" }
+      io.printed()
+        == "patch size: {summary.patch_size} bytes in {summary.chunk_count} {noun}\n".bytes
+          + "inserted literally: {summary.inserted} of {update.new_image.size} bytes\n".bytes
+    }
+  }
+
   out = options.out.path()
   if io.is_same_file(out, options.old_file.path())
       or io.is_same_file(out, options.new_file.path()) {
@@ -48,10 +78,13 @@ fn run(options: Options) {
     window: options.window,
   }
 
-  save_patch(out, update, options.chunk_size)
+  summary = save_patch(out, update, options.chunk_size)
+  chunks = if summary.chunk_count == 1 { "chunk" } else { "chunks" }
+  Console.print("patch size: {summary.patch_size} bytes in {summary.chunk_count} {chunks}")
+  Console.print("inserted literally: {summary.inserted} of {update.new_image.size} bytes")
 }
 
-fn save_patch(out: Path, update: Update, chunk_size: ChunkSize) {
+fn save_patch(out: Path, update: Update, chunk_size: ChunkSize) -> Summary {
   // The file is given a chunk only if it's the latest that the applier took, all the earlier ones
   // have been given once, and the applier's output so far matches the new image.
   claim before checker.append(bytes, _) {
@@ -68,10 +101,8 @@ fn save_patch(out: Path, update: Update, chunk_size: ChunkSize) {
       and io.save_with returned _
   }
 
-  // Those bytes turn the old image into exactly the new one.
-  claim if succeeds {
-    format.patch_in(applier.fed()) is some(patch) and patch.performs(update, chunk_size)
-  }
+  // Those bytes turn the old image into exactly the new one, and the summary is true of them.
+  claim if succeeds { result.describes(applier.fed(), update, chunk_size) }
 
   claim never uses files except [io.save_with]
   claim io.save_with.calls.size <= 1
@@ -80,9 +111,7 @@ fn save_patch(out: Path, update: Update, chunk_size: ChunkSize) {
   var summary = Summary {}
   checker.save(out, write => summary = maker.make(update, chunk_size, write))
 
-  chunks = if summary.chunk_count == 1 { "chunk" } else { "chunks" }
-  Console.print("patch size: {summary.patch_size} bytes in {summary.chunk_count} {chunks}")
-  Console.print("inserted literally: {summary.inserted} of {update.new_image.size} bytes")
+  summary
 }
 
 fn main() -> u8 {
