@@ -7,3 +7,4 @@ limits src/main.stet
   only src/main, src/checker may use files
 
 foreign src/applier sandboxed
+foreign src/c_decoder sandboxed

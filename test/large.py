@@ -78,3 +78,11 @@ assert check(old, new, 2048) > 0.999 * len(new)
 # The slowest kind of input that we know of: every candidate in the window matches, but only briefly.
 size = 2 << 20
 assert check(b"\xff" * (5 * size // 4), b"\xff\xff\xff\xff\x01" * (size // 4), 4096) == size // 4
+
+# Two blocks that swap ends of a 128 MiB image take five-byte shifts, and what's between them a
+# five-byte length. So the patch is the header, and one chunk with copies of 7, 6 and 7 bytes.
+# This takes about 3 GB, most of it for the index.
+first, last = rng.randbytes(1000), rng.randbytes(1000)
+middle = rng.randbytes(1000).ljust(1 << 27, b"\0")
+assert check(first + middle + last, last + middle + first, 0xFFFF_FFFF) == 0
+assert Path("patch").stat().st_size == 32 + 6 + 20
