@@ -13,8 +13,8 @@ fn update_to(new_image: Str) -> Update {
 // A device that has taken the header.
 type Link { session: Session, framer: Framer }
 
-fn connect(update: Update) -> Link {
-  var link = Link { session: Session.open(device, update.old_image), framer: Framer.new() }
+fn connect(update: Update, to: Device = device) -> Link {
+  var link = Link { session: Session.open(to, update.old_image), framer: Framer.new() }
   expect link.send_payload(framing.header(update, 64)) == []
   link
 }
@@ -44,6 +44,13 @@ test "a copy can't leave the window or the old image" {
   expect link.send([:copy_old(9, 0)]) fails :outside_window
   _ = link.send([:insert("123".bytes)])
   expect link.send([:copy_old(1, each(-3, 2))]) fails :outside_window
+}
+
+test "a device with more RAM still keeps copies to the window that the patch names" {
+  var link = connect(update_to("123456789"), Device { ..device, window_size: each(5, 6, 4096) })
+  _ = link.send([:insert("123".bytes)])
+  expect link.send([:copy_old(1, each(-3, 2))]) fails :outside_window
+  expect link.send([:copy_old(1, -2), :copy_old(1, 1)]) == "bf".bytes
 }
 
 test "a chunk with a bad operation writes nothing, even for the good ones before it" {

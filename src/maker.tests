@@ -1,6 +1,7 @@
 import io
 import random
 import system { FakeDisk }
+import ./applier { Device }
 import ./model { Images, Replay }
 
 with Fs, Disk, FileInfo, FileControl = FakeDisk.new()
@@ -27,6 +28,53 @@ test "the C applier and a plain model both rebuild the new image" (
 ) {
   job = Update { old_image: images.old_image(), new_image: images.new_image(), window }
   _ = make_and_replay(job, chunk_size)
+}
+
+// Returns what the device holds after it has been sent the saved patch.
+fn apply_on(device: Device, job: Update) -> List<u8> {
+  patch = io.read("patch")
+  var session = Session.open(device, job.old_image), at = 0
+  for size in model.apply_patch(job.old_image, job.window, patch).chunk_sizes {
+    _ = session.feed(patch[at..at + size])
+    at += size
+  }
+
+  session.finish()
+}
+
+test "a device may have more window, chunk or flash than the patch names" (
+  images: Images,
+  window: SmallWindow,
+  chunk_size: SmallChunk,
+  spare_window: u16,
+  spare_chunk: u8,
+  spare_flash: u8,
+) {
+  job = Update { old_image: images.old_image(), new_image: images.new_image(), window }
+  _ = make_and_replay(job, chunk_size)
+  device = Device {
+    flash_size: u32(max(job.old_image.size, job.new_image.size) + spare_flash),
+    window_size: u32(window + spare_window),
+    chunk_size: u16(chunk_size + spare_chunk),
+  }
+
+  expect apply_on(device, job) == job.new_image
+}
+
+test "copies from both ends of the window work on a device with a larger one" {
+  var rng = random.new(1)
+  image = rng.bytes(1000)
+
+  // The first part moves 32 bytes later, and the second 31 earlier.
+  job = Update {
+    old_image: image,
+    new_image: rng.bytes(32) + image[..400] + image[463..],
+    window: 64,
+  }
+
+  expect make_and_replay(job, 32).inserted == 32
+  window_size = u32(each(64, 65, 66, 127, 128, 2000))
+  expect apply_on(Device { flash_size: 1000, window_size, chunk_size: 32 }, job) == job.new_image
 }
 
 test "images with nothing in common, at the smallest and largest chunk sizes" {

@@ -13,6 +13,6 @@ seq 1 100 | sed -e 's/^20$/twenty/' -e '/^4[0-5]$/d' > long
 for window in 1 17 64 4096; do
   for images in 'short long' 'long short'; do
     "$PROGRAM" $images --window $window --chunk-size 64 --out patch > /dev/null
-    ./harness $images patch $window
+    for spare in 0 7; do ./harness $images patch $window $spare; done
   done
 done

@@ -1,4 +1,6 @@
-// harness OLD NEW PATCH WINDOW
+// harness OLD NEW PATCH WINDOW SPARE
+//
+// The device has SPARE more bytes of window, chunk and flash than the patch names.
 //
 // Runs the applier on its own, as firmware would, for what the command's session can't show: a
 // flash that fails, and hostile chunks whose checksums are right. Each buffer has its exact size,
@@ -9,11 +11,13 @@
 #include <string.h>
 #include "patch_applier.h"
 
+#define ERASED 0xff
+
 typedef struct { uint8_t *data; size_t size; } Buffer;
 typedef struct { Buffer bytes; long accesses, writes, failing_access; } Flash;
 
 static Buffer old_image, new_image, patch;
-static uint32_t window_size;
+static uint32_t window_size, spare;
 
 static Buffer read_file(const char *path) {
   FILE *file = fopen(path, "rb");
@@ -53,11 +57,13 @@ static uint32_t sign(uint8_t *chunk, size_t size, uint32_t previous) {
 
 // Fails the given access to the flash, and replaces the given byte of the patch. 0 means neither.
 static patch_status run_update(long failing_access, size_t spoiled_at, uint8_t spoiled_byte) {
-  size_t flash_size = old_image.size > new_image.size ? old_image.size : new_image.size;
-  Flash flash = {.bytes = {calloc(flash_size, 1), flash_size}, .failing_access = failing_access};
+  size_t flash_size = (old_image.size > new_image.size ? old_image.size : new_image.size) + spare;
+  Flash flash = {.bytes = {malloc(flash_size), flash_size}, .failing_access = failing_access};
+  memset(flash.bytes.data, ERASED, flash_size);
   memcpy(flash.bytes.data, old_image.data, old_image.size);
   patch_device device = {
-    read_flash, write_flash, &flash, (uint32_t)flash_size, malloc(window_size), window_size, 64,
+    read_flash, write_flash, &flash, (uint32_t)flash_size,
+    malloc(window_size + spare), window_size + spare, (uint16_t)(64 + spare),
   };
   patch_applier applier;
   patch_init(&applier, &device);
@@ -76,7 +82,14 @@ static patch_status run_update(long failing_access, size_t spoiled_at, uint8_t s
   }
 
   patch_status status = patch_finish(&applier);
-  if (status == PATCH_OK) assert(memcmp(flash.bytes.data, new_image.data, new_image.size) == 0);
+  if (status == PATCH_OK) {
+    assert(memcmp(flash.bytes.data, new_image.data, new_image.size) == 0);
+
+    // The flash after the new image is as it was.
+    for (size_t at = new_image.size; at < flash_size; at++) {
+      assert(flash.bytes.data[at] == (at < old_image.size ? old_image.data[at] : ERASED));
+    }
+  }
 
   // A failure is always reported, and the flash is left alone after it.
   int has_failed = failing_access > 0 && flash.accesses >= failing_access;
@@ -89,11 +102,12 @@ static patch_status run_update(long failing_access, size_t spoiled_at, uint8_t s
 }
 
 int main(int count, char **arguments) {
-  assert(count == 5);
+  assert(count == 6);
   old_image = read_file(arguments[1]);
   new_image = read_file(arguments[2]);
   patch = read_file(arguments[3]);
   window_size = (uint32_t)atoi(arguments[4]);
+  spare = (uint32_t)atoi(arguments[5]);
 
   assert(run_update(0, 0, 0) == PATCH_OK);
 
