@@ -1,5 +1,6 @@
 #!/bin/sh
-# Runs README.md's example through the built program, $PROGRAM, in an empty folder.
+# Runs the built program, $PROGRAM, in an empty folder, on README.md's example and on files that it
+# has to refuse.
 set -eu
 
 seq 1 20000 > old.bin
@@ -11,10 +12,32 @@ inserted literally: 13 of 108903 bytes
 END
 test "$(wc -c < update.patch)" -eq 60
 
+# refused CODE MESSAGE OLD NEW OUT
+refused() {
+  code=0
+  timeout 60 "$PROGRAM" "$3" "$4" --window 4096 --out "$5" > report 2> error || code=$?
+  test "$code" -eq "$1"
+  grep -q "$2" error
+  test ! -s report
+}
+
 # A link to an image is still that image.
-ln -s old.bin link
-code=0
-"$PROGRAM" old.bin new.bin --window 4096 --out link 2> error || code=$?
-test "$code" -eq 2
-grep -q 'one of the images' error
+for image in old.bin new.bin; do
+  cp $image before
+  ln -s $image $image.symbolic
+  ln $image $image.hard
+  refused 2 'one of the images' old.bin new.bin $image.symbolic
+  refused 2 'one of the images' old.bin new.bin $image.hard
+  cmp before $image
+done
 seq 1 20000 | cmp - old.bin
+
+mkfifo pipe
+refused 1 'a pipe' old.bin new.bin pipe
+test -p pipe
+
+# One byte more than the format can count. The file is sparse.
+truncate -s 4294967296 huge
+refused 1 'too large' huge new.bin update.patch
+refused 1 'too large' old.bin huge update.patch
+test "$(wc -c < update.patch)" -eq 60
