@@ -1,6 +1,7 @@
 # Notes
 
 ## Open questions
+- **Should the header identify the old image by more than a CRC-32?** A CRC-32 is blind to any part of an image that's directly followed by that part's own CRC-32. If the whole image ends that way, the patch leaves those four bytes out of what it names, and rule 6 holds. But if such a checksum has padding after it, or covers only a section, two builds with the same layout look alike. A device with the wrong one then overwrites its flash, and only `patch_finish` can tell. A full cure needs another hash in the format and in the devices' applier, so we haven't made it.
 - **Where does the window lie?** The spec says only "around" the write position. We take the window size to be all of the RAM that holds old bytes, with half of it (rounded down) behind the write position, and the rest from that position on. A window of 4096 reaches 2048 bytes back and 2047 ahead.
 - **Does the window move during a copy?** We take it to move with every byte that's written, so a copy may be longer than the window.
 - **Which format do the devices in the field read?** The spec gives none, and asks for their applier to be written here, so both are ours. If devices already run some other applier, it has to replace ours before a patch is shipped.
@@ -12,7 +13,7 @@
 3. A chunk reaches the patch file only after the applier has taken it, and the applier's output so far matches the new image.
 4. Applying the whole patch to the old image gives exactly the new image.
 5. A run that fails never leaves part of a patch in the patch file, and no run changes either image.
-6. A device writes nothing for a patch that isn't meant for it, or for a chunk that's damaged or out of order.
+6. A device writes nothing for a patch that isn't meant for it, or for a chunk that's damaged or out of order. The first open question has a known exception.
 
 ## Other rules
 - An image or a window may have up to 4,294,967,295 bytes, since the format counts in 32 bits. Either image may be empty.

@@ -32,6 +32,8 @@ A patch is its chunks, end to end. Fixed-size numbers are little-endian, and var
 
 A copy writes old byte `p + shift` at each position `p`. It needs `-window <= 2 × shift < window`.
 
+If the old image ends in the CRC-32 of the bytes before it, those four bytes don't count as part of it, for the header or for a copy. With them, all such images would have the same checksum.
+
 ## What's proved
 - Every byte that a copy reads is in the old image, and in the window as it is when that byte is written.
 - Encoding an operation and decoding it again gives back the same operation, whatever follows it. That's the decoder in src/ops.stet. The C decoder is only tested.

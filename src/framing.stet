@@ -29,6 +29,17 @@ fn put_size_and_checksum(edit out: List<u8>, image: [u8]) {
   out.put_le32(crc.crc32(0, image))
 }
 
+// How much of the old image a patch should name and copy from. Firmware often ends in its own
+// CRC-32, and all such images have the same checksum, so a device would take a patch that's meant
+// for another one. Leaving out those four bytes tells them apart.
+pub fn size_to_name(old_image: [u8]) -> Size {
+  claim old_image.size - 4 <= result <= old_image.size
+
+  if old_image.size <= 4 { return old_image.size }
+  rest = old_image.size - 4
+  if old_image.le32(rest) == crc.crc32(0, old_image[..rest]) { rest } else { old_image.size }
+}
+
 // Each chunk's checksum carries on from the one before, so that a device notices a chunk that's
 // lost, repeated or out of order.
 pub type Framer { pub readonly checksum: u32 }

@@ -35,18 +35,18 @@ type OutputIsInput {}
 
 fn read_image(path: Path) -> Image { io.read(path, max_bytes: ops.max_image_size) }
 
-spec fn was_read(file: cli.File, image: [u8]) -> Bool {
-  any io.read(path, _) returned contents { path == file.path() and contents == image }
-}
-
 fn run(options: Options) {
   // The patch is the one that the command line asks for.
   claim before save_patch(out, update, chunk_size) {
     out == options.out.path()
-      and was_read(options.old_file, update.old_image)
-      and was_read(options.new_file, update.new_image)
       and update.window == options.window
       and chunk_size == options.chunk_size
+      and (any io.read(path, _) returned image {
+        path == options.old_file.path() and update.old_image == image[..framing.size_to_name(image)]
+      })
+      and (any io.read(path, _) returned image {
+        path == options.new_file.path() and update.new_image == image
+      })
   }
 
   // It doesn't replace either image.
@@ -72,11 +72,10 @@ fn run(options: Options) {
     fail OutputIsInput {}
   }
 
-  update = Update {
-    old_image: read_image(options.old_file.path()),
-    new_image: read_image(options.new_file.path()),
-    window: options.window,
-  }
+  var old_image = read_image(options.old_file.path())
+  old_image.truncate(framing.size_to_name(old_image))
+  new_image = read_image(options.new_file.path())
+  update = Update { old_image, new_image, window: options.window }
 
   summary = save_patch(out, update, options.chunk_size)
   chunks = if summary.chunk_count == 1 { "chunk" } else { "chunks" }

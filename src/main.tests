@@ -1,8 +1,10 @@
 // These tests run the real main on a simulated machine.
+import crc
 import server/scenarios {
   CommandResult, check_all_or_nothing, check_concurrent, read_file, read_file_bytes, run_command,
+  write_file,
 }
-import ./applier { Session }
+import ./applier { Device, Session }
 import ./model
 
 const old_text = "The quick brown fox jumps over the lazy dog"
@@ -38,6 +40,29 @@ test "either image may be empty" with scenarios {
       == "patch size: 32 bytes in 1 chunk\ninserted literally: 0 of 0 bytes\n"
     expect run_command("empty new -w 64 -o patch").stdout
       == "patch size: 81 bytes in 2 chunks\ninserted literally: 42 of 42 bytes\n"
+  })
+}
+
+fn with_own_checksum(text: Str) -> List<u8> { text.bytes + crc.crc32(0, text).le_bytes() }
+
+test "images that end in their own CRC-32 are still told apart" with scenarios {
+  meant = with_own_checksum(old_text)
+  other = with_own_checksum(old_text.replace("lazy", "busy"))
+  expect crc.crc32(0, meant) == crc.crc32(0, other)
+
+  with_tool(() => {
+    write_file("old", meant)
+    write_file("new", with_own_checksum(new_text))
+    expect run_command("old new -w 64 -o patch").exit_code == 0
+    patch = read_file_bytes("patch") else panic("the patch is missing")
+
+    device = Device { flash_size: 64, window_size: 64, chunk_size: 1024 }
+    var wrong_device = Session.open(device, other)
+    expect wrong_device.feed(patch[..32]) fails :wrong_old_image
+
+    var right_device = Session.open(device, meant)
+    for chunk in [patch[..32], patch[32..]] { _ = right_device.feed(chunk) }
+    expect right_device.finish() == with_own_checksum(new_text)
   })
 }
 
