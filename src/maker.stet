@@ -49,6 +49,8 @@ pub fn make<E>(
     invariant applier.output() == update.new_image[..sender.checker.matched]
 
     chunk = sender.send(payload)
+
+    // save_patch in main.stet claims this of each chunk that's written.
     prove applier.output() == update.new_image[..sender.checker.matched]
     write(chunk)
   }

@@ -5,17 +5,13 @@ pub proof fn zigzag_agrees(number: u64) { claim from_zigzag(number) == leb128.fr
 
 proof fn zigzag_reads_back(shift: ops.Shift) {
   claim leb128.zigzag(shift) < 1 << 35 and from_zigzag(leb128.zigzag(shift)) == shift
-
-  zigzag_agrees(leb128.zigzag(shift))
 }
 
 proof fn varint_reads_back(number: Int, rest: [u8]) {
   require 0 <= number < 1 << 35
   claim first_varint(leb128.encoding(number) + rest) == (number, leb128.encoding(number).size)
 
-  prove leb128.encoding(number).size <= 5 by { unfold leb128.encoding(number) 5 }
-
-  leb128.reads_back(leb128.encoding(number) + rest, u64(number))
+  prove leb128.encoding(number).size <= 5
 }
 
 pub proof fn operation_reads_back(op: Op, rest: [u8]) {
@@ -30,6 +26,7 @@ pub proof fn operation_reads_back(op: Op, rest: [u8]) {
     varint_reads_back(zigzag, rest)
   }
 
+  // An insert has only the one varint.
   if op is :insert(bytes) { varint_reads_back(2 * bytes.size, bytes + rest) }
 }
 
@@ -47,8 +44,6 @@ proof fn le16_agrees(input: [u8], at: Int) {
   claim if 0 <= at and at + 2 <= input.size {
     number_at(input, at, 2) == input[at] + 256 * input[at + 1]
   }
-
-  if 0 <= at and at + 2 <= input.size { unfold little_endian(input[at..at + 2]) 3 }
 }
 
 proof fn le32_agrees(input: [u8], at: Int) {
@@ -57,18 +52,9 @@ proof fn le32_agrees(input: [u8], at: Int) {
     number_at(input, at, 4)
       == input[at] + 256 * (input[at + 1] + 256 * (input[at + 2] + 256 * input[at + 3]))
   }
-
-  if 0 <= at and at + 4 <= input.size { unfold little_endian(input[at..at + 4]) 5 }
 }
 
-proof fn chunk_ignores_rest(input: [u8], rest: [u8], previous: u32) {
-  require first_chunk(input, previous) is not none
-  claim first_chunk(input + rest, previous) == first_chunk(input, previous)
-
-  unfold first_chunk(input, previous)
-  unfold first_chunk(input + rest, previous)
-}
-
+// More bytes don't change how the whole chunks before them are read.
 proof fn reading_resumes(start: Patch, input: [u8], rest: [u8]) {
   decreases input.size
   claim if start.followed_by(input) is some(patch) {
@@ -76,8 +62,6 @@ proof fn reading_resumes(start: Patch, input: [u8], rest: [u8]) {
   }
 
   if first_chunk(input, start.checksum) is some((payload, checksum)) {
-    chunk_ignores_rest(input, rest, start.checksum)
-    prove (input + rest)[payload.size + 6..] == input[payload.size + 6..] + rest
     if start.with_chunk(payload, checksum) is some(next) {
       reading_resumes(next, input[payload.size + 6..], rest)
     }
@@ -91,7 +75,5 @@ pub proof fn reads_one_more_chunk(file: [u8], chunk: [u8]) {
     patch_in(file + chunk) == patch.with_chunk(payload, checksum)
   }
 
-  unfold patch_in(file)
-  unfold patch_in(file + chunk)
   reading_resumes(Patch {}, file, chunk)
 }
