@@ -35,17 +35,35 @@ A copy writes old byte `p + shift` at each position `p`. It needs `-window <= 2 
 If the old image ends in the CRC-32 of the bytes before it, those four bytes don't count as part of it, for the header or for a copy. With them, all such images would have the same checksum.
 
 ## What's proved
+The proofs go by a description of a device, which is separate from the code that makes a patch. src/format.stet says how it reads the bytes, and src/meaning.stet what the operations do.
+
+When a run succeeds:
+- The bytes that are saved to `--out` are the chunks that the applier took, each once and in order, and nothing else.
+- Those bytes turn the old image into exactly the new one. The images, the window and the chunk size are the ones that the command line names.
 - Every byte that a copy reads is in the old image, and in the window as it is when that byte is written.
-- Encoding an operation and decoding it again gives back the same operation, whatever follows it. That's the decoder in src/ops.stet. The C decoder is only tested.
-- The payloads of a finished patch are the header and then operations that turn the old image into exactly the new one, going by the description of a device in src/meaning.stet. The count of literal bytes is that of their inserts.
-- No chunk is larger than the chunk size.
-- A patch uses one applier. A chunk is sealed only if it's the one that the applier was fed, and the applier's answer was the next part of the new image. The compiler checks that only src/checker.stet can seal or open a chunk, and that the only way to write a file is its `save`, which takes sealed chunks.
+- Every field of the header is right, and so are each chunk's size and checksum. No chunk is larger than the chunk size, no operation is split between chunks, and no varint has over five bytes.
+- The report gives the size of those bytes, the number of chunks, and how many bytes the inserts hold.
+
+In every run:
+- A chunk is passed on to be saved only after the applier has taken it, and only if the applier's output so far matches the new image. A patch uses one applier.
+- Nothing is saved until the system has said that `--out` is neither of the images.
+- The compiler checks that only src/checker.stet can seal or open a chunk, and that the only way to write a file is its `save`, which takes sealed chunks.
+
+Encoding an operation and decoding it again gives back the same operation, whatever follows it. That's the decoder in src/ops.stet, which is proved to be the described device's. The command itself only runs the C decoder.
+
+Where the proofs stop:
+- Nothing is proved about the C.
+- They follow the bytes as far as the one-line `append` in src/checker.stet, which hands them to Stet's `io.save_with`. What reaches the disk from there is only tested.
+- They don't say that a run succeeds, or that it ends.
+- They allow for up to four bytes being left off the old image. That this happens just when those are its CRC-32 is only tested.
 
 ## What's checked on every run
-The C applier's output is compared with the new image after each chunk, and its flash is compared again at the end. Nothing is proved about the C.
+The C applier's output is compared with the new image after each chunk, and its flash is compared again at the end.
 
 ## What's only tested
-- That the file holds all of the confirmed chunks, in order, with the right sizes, checksums and header, and that the report prints the right numbers. Two separate readers of the format apply the saved patches.
-- That a kill, a power loss or a failing disk leaves the earlier patch file or the whole new one, and that an image is never overwritten.
-- That the applier writes nothing for the wrong old image, or for a chunk that's damaged or out of order, and that it stays in its buffers when it's given hostile chunks or its flash fails.
+- That valid images get a patch, and that the file on the disk applies. Two separate readers of the format apply the saved patches.
+- That the C decoder reads what the proved one does. It's tried on each side of where a length or a shift gains a byte, up to five, and on generated input. One patch with five-byte numbers goes through the built program.
+- That a patch works on a device with more window, chunk or flash than it names, and that the flash after the new image is left alone.
+- That a kill, a power loss or a failing disk leaves the earlier patch file or the whole new one. That a link to an image, a pipe and an image that's too large are refused, and the exit codes.
+- That the applier writes nothing for the wrong old image, or for a chunk that's damaged or out of order, and that it stays in its buffers when it's given hostile chunks or its flash fails. Some wrong images can't be told from the right one, as the top of NOTES.md explains.
 - That the matches are good ones. The search is greedy, so a patch may not be the smallest possible.
