@@ -43,27 +43,51 @@ test "either image may be empty" with scenarios {
   })
 }
 
-fn with_own_checksum(text: Str) -> List<u8> { text.bytes + crc.crc32(0, text).le_bytes() }
-
-test "images that end in their own CRC-32 are still told apart" with scenarios {
-  meant = with_own_checksum(old_text)
-  other = with_own_checksum(old_text.replace("lazy", "busy"))
-  expect crc.crc32(0, meant) == crc.crc32(0, other)
-
+// Makes a patch from `meant` to `new_image`. It has to update a device that holds `meant`, and one
+// that holds `other` has to refuse its header.
+fn expect_told_apart(meant: [u8], other: [u8], new_image: [u8]) {
   with_tool(() => {
     write_file("old", meant)
-    write_file("new", with_own_checksum(new_text))
-    expect run_command("old new -w 64 -o patch").exit_code == 0
+    write_file("new", new_image)
+    expect run_command("old new -w 64 -o patch --chunk-size 65535").exit_code == 0
     patch = read_file_bytes("patch") else panic("the patch is missing")
 
-    device = Device { flash_size: 64, window_size: 64, chunk_size: 1024 }
+    flash_size = u32(max(meant.size, new_image.size))
+    device = Device { flash_size, window_size: 64, chunk_size: 0xffff }
     var wrong_device = Session.open(device, other)
     expect wrong_device.feed(patch[..32]) fails :wrong_old_image
 
     var right_device = Session.open(device, meant)
     for chunk in [patch[..32], patch[32..]] { _ = right_device.feed(chunk) }
-    expect right_device.finish() == with_own_checksum(new_text)
+    expect right_device.finish() == new_image
   })
+}
+
+fn with_own_checksum(text: Str) -> List<u8> { text.bytes + crc.crc32(0, text).le_bytes() }
+
+const other_text = "The quick brown fox jumps over the busy dog"
+
+test "images that end in their own CRC-32 are still told apart" with scenarios {
+  meant = with_own_checksum(old_text)
+  other = with_own_checksum(other_text)
+  expect crc.crc32(0, meant) == crc.crc32(0, other)
+  expect_told_apart(meant, other, with_own_checksum(new_text))
+}
+
+test "images are told apart if their CRC-32 leaves out a header" with scenarios {
+  expect_told_apart(
+    "v1".bytes + with_own_checksum(old_text),
+    "v1".bytes + with_own_checksum(other_text),
+    "v2".bytes + with_own_checksum(old_text),
+  )
+}
+
+test "images are told apart if their CRC-32 isn't inverted, as in a DFU file" with scenarios {
+  expect_told_apart(
+    old_text.bytes + (~crc.crc32(0, old_text)).le_bytes(),
+    other_text.bytes + (~crc.crc32(0, other_text)).le_bytes(),
+    new_text.bytes + (~crc.crc32(0, new_text)).le_bytes(),
+  )
 }
 
 test "a wrong command line changes no file" with scenarios {
