@@ -1,5 +1,6 @@
 // These tests run the real main on a simulated machine.
 import crc
+import random
 import server/scenarios {
   CommandResult, check_all_or_nothing, check_concurrent, read_file, read_file_bytes, run_command,
   write_file,
@@ -88,6 +89,36 @@ test "images are told apart if their CRC-32 isn't inverted, as in a DFU file" wi
     other_text.bytes + (~crc.crc32(0, other_text)).le_bytes(),
     new_text.bytes + (~crc.crc32(0, new_text)).le_bytes(),
   )
+}
+
+// What a build may put in the last four bytes of an image. A CRC-32 covers the body alone.
+type Ending = padding(u8) | checksum(starts_inverted: Bool, ends_inverted: Bool)
+
+fn Ending.after(self, body: [u8]) -> [u8; 4] {
+  match self {
+    :padding(byte) => [byte; 4]
+    :checksum(starts_inverted, ends_inverted) => {
+      sum = crc.crc32(if starts_inverted { 0 } else { 0xffff_ffff }, body)
+      (if ends_inverted { sum } else { ~sum }).le_bytes()
+    }
+  }
+}
+
+type BodySize = Int where 5 <= it <= 2000
+
+test "whatever an image ends in, a device with another build refuses its patch" (
+  header: List<u8>,
+  body_size: BodySize,
+  ending: Ending,
+  seed: u64,
+) with scenarios {
+  var rng = random.new(seed)
+  [meant, other, next] = List.filled_by(3, _ => {
+    body = rng.bytes(body_size)
+    concat([header, body, ending.after(body)])
+  }) else panic("there are three builds")
+
+  expect_told_apart(meant, other, next)
 }
 
 test "a wrong command line changes no file" with scenarios {
