@@ -1,7 +1,7 @@
 # Notes
 
 ## Open questions
-- **Should the header identify the old image by more than a CRC-32?** A CRC-32 is blind to any part of an image that's directly followed by that part's own CRC-32. If the whole image ends that way, the patch leaves those four bytes out of what it names, and rule 6 holds. But if such a checksum has padding after it, or covers only a section, two builds with the same layout look alike. A device with the wrong one then overwrites its flash, and only `patch_finish` can tell. A full cure needs another hash in the format and in the devices' applier, so we haven't made it.
+- **Should the header identify an image by more than a CRC-32?** A CRC-32 is blind to any part of an image that's directly followed by that part's own CRC-32. If that's in the image's last four bytes, the patch leaves them out of what it names. But if anything comes after it, such as padding or another section, or its register starts at neither all zeros nor all ones, two builds with the same layout look alike. A device with the wrong one then overwrites its flash. If the update leaves that part alone, `patch_finish` passes too, and the device starts a mix of two builds. A full cure needs another hash in the devices' applier, and today's devices would refuse such a patch, so we haven't made it. Until then, check a device's build some other way before sending it a patch for such an image.
 - **Where does the window lie?** The spec says only "around" the write position. We take the window size to be all of the RAM that holds old bytes, with half of it (rounded down) behind the write position, and the rest from that position on. A window of 4096 reaches 2048 bytes back and 2047 ahead.
 - **Does the window move during a copy?** We take it to move with every byte that's written, so a copy may be longer than the window.
 - **Which format do the devices in the field read?** The spec gives none, and asks for their applier to be written here, so both are ours. If devices already run some other applier, it has to replace ours before a patch is shipped.
@@ -20,5 +20,6 @@
 - `--out` may not be one of the images, even through a link. Nor may it be a pipe, since part of a patch couldn't be taken back.
 - The patch size that's reported is the file's, with its header and checksums.
 - A device refuses a patch at its header if it has less window, chunk or flash space than the patch names. It may have more.
+- If the old image ends in its own CRC-32, a device doesn't check those four bytes. About one in a thousand other images of 1 MiB ends in what looks like one, and larger images more often. A device that differs only there then takes the patch, and ends with exactly the new image.
 - If the new image is shorter than the old one, the flash after its end is left as it was.
 - The checksums catch accidents, and not forgery. A patch isn't signed.

@@ -32,7 +32,7 @@ A patch is its chunks, end to end. Fixed-size numbers are little-endian, and var
 
 A copy writes old byte `p + shift` at each position `p`. It needs `-window <= 2 × shift < window`.
 
-If the old image ends in the CRC-32 of the bytes before it, those four bytes don't count as part of it, for the header or for a copy. With them, all such images would have the same checksum.
+If the old image ends in a CRC-32 of the bytes before it, those four bytes don't count as part of it, for the header or for a copy. With them, all such builds would have the same checksum. That CRC may begin anywhere in the image, and its register may or may not be inverted at the start and at the end. Four bytes of `00` or `ff` are taken for padding.
 
 ## What's proved
 The proofs go by a description of a device, which is separate from the code that makes a patch. src/format.stet says how it reads the bytes, and src/meaning.stet what the operations do.

@@ -3,6 +3,7 @@
 // little-endian.
 import crc
 import ./format
+import ./trailer
 import ./update { Update }
 
 // The bytes of a chunk that aren't its payload.
@@ -30,14 +31,12 @@ fn put_size_and_checksum(edit out: List<u8>, image: [u8]) {
 }
 
 // How much of the old image a patch should name and copy from. Firmware often ends in its own
-// CRC-32, and all such images have the same checksum, so a device would take a patch that's meant
-// for another one. Leaving out those four bytes tells them apart.
+// CRC-32, which hides all that it covers from the header's checksum, so a device would take a patch
+// that's meant for another build. Leaving out those four bytes tells them apart.
 pub fn size_to_name(old_image: [u8]) -> Size {
   claim old_image.size - 4 <= result <= old_image.size
 
-  if old_image.size <= 4 { return old_image.size }
-  rest = old_image.size - 4
-  if old_image.le32(rest) == crc.crc32(0, old_image[..rest]) { rest } else { old_image.size }
+  if trailer.is_checksum(old_image) { old_image.size - trailer.size } else { old_image.size }
 }
 
 // Each chunk's checksum carries on from the one before, so that a device notices a chunk that's

@@ -91,6 +91,13 @@ test "images are told apart if their CRC-32 isn't inverted, as in a DFU file" wi
   )
 }
 
+test "the last bytes of an image with no CRC-32 of its own still tell it apart" with scenarios {
+  meant = old_text.bytes + List.filled(each(0, 100), u8(each(0, 0xff)))
+  var other = copy meant
+  other[other.size - 1] ^= 1
+  expect_told_apart(meant, other, new_text)
+}
+
 // What a build may put in the last four bytes of an image. A CRC-32 covers the body alone.
 type Ending = padding(u8) | checksum(starts_inverted: Bool, ends_inverted: Bool)
 
