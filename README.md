@@ -39,7 +39,7 @@ The proofs go by a description of a device, which is separate from the code that
 
 When a run succeeds:
 - The bytes that are saved to `--out` are the chunks that the applier took, each once and in order, and nothing else.
-- Those bytes turn the old image into exactly the new one. The images, the window and the chunk size are the ones that the command line names.
+- Those bytes turn the old image into exactly the new one. The images, the window and the chunk size are the ones that were read from the command line.
 - Every byte that a copy reads is in the old image, and in the window as it is when that byte is written.
 - Every field of the header is right, and so are each chunk's size and checksum. No chunk is larger than the chunk size, no operation is split between chunks, and no varint has over five bytes.
 - The report gives the size of those bytes, the number of chunks, and how many bytes the inserts hold.
@@ -47,6 +47,7 @@ When a run succeeds:
 In every run:
 - A chunk is passed on to be saved only after the applier has taken it, and only if the applier's output so far matches the new image. A patch uses one applier.
 - Nothing is saved until the system has said that `--out` is neither of the images.
+- Once the command line is accepted, `main` returns 0 only if the patch was saved.
 - The compiler checks that only src/checker.stet can seal or open a chunk, and that the only way to write a file is its `save`, which takes sealed chunks.
 
 Encoding an operation and decoding it again gives back the same operation, whatever follows it. That's the decoder in src/ops.stet, which is proved to be the described device's. The command itself only runs the C decoder.
@@ -54,8 +55,9 @@ Encoding an operation and decoding it again gives back the same operation, whate
 Where the proofs stop:
 - Nothing is proved about the C.
 - They follow the bytes as far as the one-line `append` in src/checker.stet, which hands them to Stet's `io.save_with`. What reaches the disk from there is only tested.
+- They begin with the options that Stet's `cli.read` returns. Which argument goes in which option is only tested.
 - They don't say that a run succeeds, or that it ends.
-- They allow for up to four bytes being left off the old image. That this happens just when those are its CRC-32 is only tested.
+- They allow for up to four bytes being left off the old image. That this happens just when those are a CRC-32 of its own is only tested.
 
 ## What's checked on every run
 The C applier's output is compared with the new image after each chunk, and its flash is compared again at the end.

@@ -114,6 +114,12 @@ fn save_patch(out: Path, update: Update, chunk_size: ChunkSize) -> Summary {
 }
 
 fn main() -> u8 {
+  // It runs once, with the options that were read, and exits with 0 just if that succeeds.
+  claim run.calls.size <= 1
+  claim before run(options) { cli.read<Options> returned options }
+  claim cli.read<Options> called
+  claim if cli.read<Options> returned _ { (result == 0) == (run returned _) }
+
   options = cli.read<Options>("patchmaker") catch e { return cli.report(e) }
   run(options) catch e {
     return match e {
