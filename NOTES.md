@@ -18,6 +18,7 @@
 ## Other rules
 - An image or a window may have up to 4,294,967,295 bytes, since the format counts in 32 bits. Either image may be empty.
 - `--out` may not be one of the images, even through a link. Nor may it be a pipe, since part of a patch couldn't be taken back.
+- A run that's killed may leave a hidden file beside the patch file. The next run that saves there removes it.
 - The patch size that's reported is the file's, with its header and checksums.
 - A device refuses a patch at its header if it has less window, chunk or flash space than the patch names. It may have more.
 - If the old image ends in its own CRC-32, a device doesn't check those four bytes. About one in a thousand other images of 1 MiB ends in what looks like one, and larger images more often. A device that differs only there then takes the patch, and ends with exactly the new image.

@@ -16,6 +16,7 @@ That prints:
 - `--window` is how many old bytes the device holds. Half of them are behind the byte that's being written. Anything that has moved further than the window reaches is inserted literally.
 - `--chunk-size` is the largest chunk that the device can receive, from 32 to 65535 bytes. It's 1024 by default.
 - It exits with 1 if a file can't be read or written, 2 for a wrong command line, and 3 if the applier doesn't confirm the patch. The patch file is replaced only by a whole patch.
+- The report is printed after the patch is saved. If it can't be written, the patch stays, and the exit code is 101, or 141 for a closed pipe.
 
 The applier is in device/. It's C89 with `<stdint.h>`, and uses no heap. device/patch_applier.h says how firmware calls it.
 

@@ -12,6 +12,21 @@ inserted literally: 13 of 108903 bytes
 END
 test "$(wc -c < update.patch)" -eq 60
 
+# A report that's lost fails the run, but the patch has been saved by then.
+code=0
+"$PROGRAM" old.bin new.bin --window 4096 --out unreported.patch > /dev/full 2> error || code=$?
+test "$code" -eq 101
+cmp update.patch unreported.patch
+
+# The same goes for a pipe whose reader has gone.
+mkfifo closed
+exec 3<> closed 4> closed 3<&-
+code=0
+"$PROGRAM" old.bin new.bin --window 4096 --out unread.patch >&4 || code=$?
+exec 4>&-
+test "$code" -eq 141
+cmp update.patch unread.patch
+
 # refused CODE MESSAGE OLD NEW OUT
 refused() {
   code=0
