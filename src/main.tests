@@ -91,6 +91,30 @@ test "images are told apart if their CRC-32 isn't inverted, as in a DFU file" wi
   )
 }
 
+// A build of 8000 bytes, and then its CRC-32.
+fn section(build: u64, seed: u32 = 0) -> List<u8> {
+  var rng = random.new(build)
+  body = rng.bytes(8000)
+  body + crc.crc32(seed, body).le_bytes()
+}
+
+type Layout = padded | two_sections | outer_checksum | custom_seed
+
+fn Layout.image(self, version: Str, build: u64) -> List<u8> {
+  start = version.bytes + section(build)
+  match self {
+    :padded => start + List.filled(500, u8(0xff))
+    :two_sections => start + section(99)
+    :outer_checksum => start + crc.crc32(0, start).le_bytes()
+    :custom_seed => version.bytes + section(build, seed: 0x1234_5678)
+  }
+}
+
+test "builds are told apart if more follows their CRC-32, or it has its own seed" with scenarios {
+  layout = each(Layout.all)
+  expect_told_apart(layout.image("v1", 1), layout.image("v1", 2), layout.image("v2", 1))
+}
+
 test "the last bytes of an image with no CRC-32 of its own still tell it apart" with scenarios {
   meant = old_text.bytes + List.filled(each(0, 100), u8(each(0, 0xff)))
   var other = copy meant
