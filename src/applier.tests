@@ -1,5 +1,7 @@
 // These tests call the real C code.
+import random
 import ./framing { Framer }
+import ./model
 import ./ops { Op }
 import ./update { Update }
 
@@ -113,5 +115,19 @@ test "an update that stops early or writes other bytes doesn't finish" {
 
   var link = connect(update_to("x"))
   _ = link.send([:insert("y".bytes)])
+  expect (take link.session).finish() fails :wrong_new_image
+}
+
+type ImageSize = Int where 5 <= it <= 200
+
+test "a device doesn't pass any other image that has the new one's CRC-32" (
+  size: ImageSize,
+  seed: u64,
+) {
+  var rng = random.new(seed)
+  update = Update { old_image: [], new_image: rng.bytes(size), window: 4 }
+  var link = connect(update, Device { ..device, flash_size: u32(size) })
+  other = model.with_same_crc(update.new_image, edit rng)
+  for piece in other.chunks(50) { _ = link.send([:insert(piece)]) }
   expect (take link.session).finish() fails :wrong_new_image
 }

@@ -152,6 +152,47 @@ test "whatever an image ends in, a device with another build refuses its patch" 
   expect_told_apart(meant, other, next)
 }
 
+// A checksum covers the image so far, from the start of one of the earlier parts.
+type Part = code(u8) | padding(u8) | checksum(first_part: u8, seed: u32, is_inverted: Bool)
+
+// Every build with these parts has the same layout, and code of its own.
+fn build_image(parts: [Part], edit rng: random.Rng) -> List<u8> {
+  var image = rng.bytes(8), starts: List<Size> = [0]
+  for piece in parts {
+    starts.push(image.size)
+    match piece {
+      :code(size) => image.extend(rng.bytes(size))
+      :padding(size) => image.grow_by(size, 0xff)
+      :checksum(first_part, seed, is_inverted) => {
+        sum = crc.crc32(seed, image[starts[first_part % starts.size]..])
+        image.put_le32(if is_inverted { ~sum } else { sum })
+      }
+    }
+  }
+
+  image
+}
+
+test "whatever checksums an image has inside it, another build refuses its patch" (
+  parts: List<Part>,
+  seed: u64,
+) with scenarios {
+  var rng = random.new(seed)
+  [meant, other, next] =
+    List.filled_by(3, _ => build_image(parts, edit rng)) else panic("there are three builds")
+
+  expect_told_apart(meant, other, next)
+}
+
+test "a device refuses a patch for any other image that has the same CRC-32" (
+  size: BodySize,
+  seed: u64,
+) with scenarios {
+  var rng = random.new(seed)
+  meant = rng.bytes(size)
+  expect_told_apart(meant, model.with_same_crc(meant, edit rng), new_text)
+}
+
 test "a wrong command line changes no file" with scenarios {
   arguments = each(
     "old new -o patch",
