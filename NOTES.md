@@ -1,7 +1,6 @@
 # Notes
 
 ## Open questions
-- **Should the header identify an image by more than a CRC-32?** A CRC-32 is blind to any part of an image that's directly followed by that part's own CRC-32. If that's in the image's last four bytes, the patch leaves them out of what it names. But if anything comes after it, such as padding or another section, or its register starts at neither all zeros nor all ones, two builds with the same layout look alike. A device with the wrong one then overwrites its flash. If the update leaves that part alone, `patch_finish` passes too, and the device starts a mix of two builds. A full cure needs another hash in the devices' applier, and today's devices would refuse such a patch, so we haven't made it. Until then, check a device's build some other way before sending it a patch for such an image.
 - **Where does the window lie?** The spec says only "around" the write position. We take the window size to be all of the RAM that holds old bytes, with half of it (rounded down) behind the write position, and the rest from that position on. A window of 4096 reaches 2048 bytes back and 2047 ahead.
 - **Does the window move during a copy?** We take it to move with every byte that's written, so a copy may be longer than the window.
 - **Which format do the devices in the field read?** The spec gives none, and asks for their applier to be written here, so both are ours. If devices already run some other applier, it has to replace ours before a patch is shipped.
@@ -10,17 +9,20 @@
 ## Rules that must always hold
 1. A copy never reads outside the old image, or outside the window around the byte that's being written.
 2. An operation that's encoded and then decoded is the same operation.
-3. A chunk reaches the patch file only after the applier has taken it, and the applier's output so far matches the new image.
+3. No chunk is larger than the chunk size. Each, the header's too, reaches the patch file only after the applier has taken it, and the applier's output so far matches the new image.
 4. Applying the whole patch to the old image gives exactly the new image.
 5. A run that fails never leaves part of a patch in the patch file, and no run changes either image.
-6. A device writes nothing for a patch that isn't meant for it, or for a chunk that's damaged or out of order. The first open question has a known exception.
+6. A device writes nothing for a patch that isn't meant for it, whatever checksums its image has inside it, or for a chunk that's damaged or out of order.
+7. A device never passes an image other than the new one.
+8. Unless the flash fails, a chunk that's refused changes nothing and may be sent again, in the header too.
 
 ## Other rules
 - An image or a window may have up to 4,294,967,295 bytes, since the format counts in 32 bits. Either image may be empty.
 - `--out` may not be one of the images, even through a link. Nor may it be a pipe, since part of a patch couldn't be taken back.
 - A run that's killed may leave a hidden file beside the patch file. The next run that saves there removes it.
 - The patch size that's reported is the file's, with its header and checksums.
-- A device refuses a patch at its header if it has less window, chunk or flash space than the patch names. It may have more.
+- A device refuses a patch at its header if it has less window, chunk or flash space than the patch names. It may have more. Where the header has several chunks, the refusal may come as late as the last.
+- A header that's cut in any other way than README.md gives, or names a chunk size below 32, is refused as a bad header.
 - If the old image ends in its own CRC-32, a device doesn't check those four bytes. About one in a thousand other images of 1 MiB ends in what looks like one, and larger images more often. A device that differs only there then takes the patch, and ends with exactly the new image.
 - If the new image is shorter than the old one, the flash after its end is left as it was.
-- The checksums catch accidents, and not forgery. A patch isn't signed.
+- The checksums and digests catch accidents, and not forgery. A patch isn't signed.

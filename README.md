@@ -10,7 +10,7 @@ Build it with `stet build`, which needs a C compiler. Keep tmp/main.foreign besi
 
 That prints:
 
-    patch size: 60 bytes in 2 chunks
+    patch size: 116 bytes in 2 chunks
     inserted literally: 13 of 108903 bytes
 
 - `--window` is how many old bytes the device holds. Half of them are behind the byte that's being written. Anything that has moved further than the window reaches is inserted literally.
@@ -18,7 +18,7 @@ That prints:
 - It exits with 1 if a file can't be read or written, 2 for a wrong command line, and 3 if the applier doesn't confirm the patch. The patch file is replaced only by a whole patch.
 - The report is printed after the patch is saved. If it can't be written, the patch stays, and the exit code is 101, or 141 for a closed pipe.
 
-The applier is in device/. It's C89 with `<stdint.h>`, and uses no heap. device/patch_applier.h says how firmware calls it.
+The applier is in device/. It's C89 with `<stdint.h>`, and uses no heap and no library. device/patch_applier.h says how firmware calls it.
 
 ## The format
 A patch is its chunks, end to end. Fixed-size numbers are little-endian, and varints are LEB128, of at most five bytes.
@@ -26,10 +26,13 @@ A patch is its chunks, end to end. Fixed-size numbers are little-endian, and var
 | Part | Its bytes |
 |-|-|
 | A chunk | The payload's size (2), the payload, and the CRC-32 of all the sizes and payloads so far (4) |
-| The first payload | `WBP1`, the chunk size (2), the window (4), the old image's size and CRC-32 (4 each), and the new image's |
-| Any other payload | Whole operations, which write the new image from its start |
+| The header | 82 bytes: `WBP2`, the chunk size (2), the window (4), the old image's size (4) and SHA-256 (32), and the new image's |
+| The first payloads | The header, cut into as few chunks as hold it, each full but the last |
+| Any later payload | Whole operations, which write the new image from its start |
 | An insert | The varint `2 × length`, and then that many bytes |
 | A copy | The varint `2 × length + 1`, and then `shift` as a zigzag varint |
+
+A device writes nothing until it has the whole header, and has found that its flash begins with the old image. `patch_finish` passes only if the flash then begins with the new one. Both go by SHA-256, whose bytes are in the order that `sha256sum` prints. A `WBP1` patch is refused as a bad header.
 
 A copy writes old byte `p + shift` at each position `p`. It needs `-window <= 2 × shift < window`.
 
@@ -42,7 +45,7 @@ When a run succeeds:
 - The bytes that are saved to `--out` are the chunks that the applier took, each once and in order, and nothing else.
 - Those bytes turn the old image into exactly the new one. The images, the window and the chunk size are the ones that were read from the command line.
 - Every byte that a copy reads is in the old image, and in the window as it is when that byte is written.
-- Every field of the header is right, and so are each chunk's size and checksum. No chunk is larger than the chunk size, no operation is split between chunks, and no varint has over five bytes.
+- Every field of the header is right, and so are where it's cut and each chunk's size and checksum. No chunk is larger than the chunk size, no operation is split between chunks, and no varint has over five bytes.
 - The report gives the size of those bytes, the number of chunks, and how many bytes the inserts hold.
 
 In every run:
@@ -68,5 +71,6 @@ The C applier's output is compared with the new image after each chunk, and its 
 - That the C decoder reads what the proved one does. It's tried on each side of where a length or a shift gains a byte, up to five, and on generated input. One patch with five-byte numbers goes through the built program.
 - That a patch works on a device with more window, chunk or flash than it names, and that the flash after the new image is left alone.
 - That a kill, a power loss or a failing disk leaves the earlier patch file or the whole new one. That a link to an image, a pipe and an image that's too large are refused, and the exit codes.
-- That the applier writes nothing for the wrong old image, or for a chunk that's damaged or out of order, and that it stays in its buffers when it's given hostile chunks or its flash fails. Some wrong images can't be told from the right one, as the top of NOTES.md explains.
+- That the applier writes nothing for the wrong old image, and doesn't pass a wrong new one, even if its CRC-32 is right. Its SHA-256 is compared with Stet's on every run, and Stet's with Python's in a test.
+- That a chunk that's damaged, out of order or refused for any other reason changes nothing, and that the applier stays in its buffers when it's given hostile chunks or its flash fails.
 - That the matches are good ones. The search is greedy, so a patch may not be the smallest possible.

@@ -9,6 +9,8 @@
 #include <stddef.h>
 #include <stdint.h>
 
+#define PATCH_HEADER_BYTES 82
+
 typedef enum {
   PATCH_OK,
   PATCH_DAMAGED_CHUNK,    /* Its size or checksum is wrong, or it isn't the next one. */
@@ -39,18 +41,21 @@ typedef struct {
 /* The fields are the applier's own. */
 typedef struct {
   patch_device device;
-  int has_header, has_flash_failed;
+  int has_flash_failed;
   uint32_t chunk_checksum;
-  uint32_t window_size, old_size, new_size, new_checksum; /* From the header. */
-  uint32_t position;                                      /* The next byte to write. */
+  uint8_t header[PATCH_HEADER_BYTES];
+  uint32_t header_size;                     /* How much of it has been taken. */
+  uint32_t window_size, old_size, new_size; /* From the header, once it's whole. */
+  uint32_t position;                        /* The next byte to write. */
 } patch_applier;
 
 void patch_init(patch_applier *applier, const patch_device *device);
 
-/* Unless the flash fails, a chunk that's refused changes nothing, so it may be sent again. */
+/* Unless the flash fails, a chunk that's refused changes nothing, so it may be sent again. The
+ * header may take several chunks. At the last of them, this reads all of the old image. */
 patch_status patch_feed(patch_applier *applier, const uint8_t *chunk, size_t size);
 
-/* Reads the new image back, and checks it against the header. */
+/* Reads the new image back, and checks it against the header's SHA-256. */
 patch_status patch_finish(patch_applier *applier);
 
 #endif

@@ -1,4 +1,5 @@
 // These tests call the real C code.
+import crc
 import random
 import ./framing { Framer }
 import ./model
@@ -12,12 +13,17 @@ fn update_to(new_image: Str) -> Update {
   Update { old_image: "abcdefgh".bytes, new_image: new_image.bytes, window: 4 }
 }
 
-// A device that has taken the header.
+// A device, and the checksum of the chunks that it has taken.
 type Link { session: Session, framer: Framer }
 
+fn Link.new(old_image: [u8] = "abcdefgh", to: Device = device) -> Link {
+  Link { session: Session.open(to, old_image), framer: Framer.new() }
+}
+
+// Returns a device that has taken the header.
 fn connect(update: Update, to: Device = device) -> Link {
-  var link = Link { session: Session.open(to, update.old_image), framer: Framer.new() }
-  expect link.send_payload(framing.header(update, 64)) == []
+  var link = Link.new(update.old_image, to)
+  for piece in framing.header(update, 64).chunks(58) { expect link.send_payload(piece) == [] }
   link
 }
 
@@ -86,9 +92,9 @@ test "a chunk that's larger than the device can receive is refused" {
   expect link.send_payload(List.filled(59, u8(0))) fails :device_too_small
 }
 
-fn send_header(header: [u8]) {
-  var session = Session.open(device, "abcdefgh"), framer = Framer.new()
-  _ = session.feed(framer.frame(header))
+fn send_header(header: [u8], piece_size: Int = 58) {
+  var link = Link.new()
+  for piece in header.chunks(piece_size) { _ = link.send_payload(piece) }
 }
 
 test "a patch for another device is refused at its header" {
@@ -98,15 +104,82 @@ test "a patch for another device is refused at its header" {
     framing.header(Update { ..update, old_image: other_image.bytes }, 64)
   ) fails :wrong_old_image
   expect send_header(framing.header(Update { ..update, window: 5 }, 64)) fails :device_too_small
-  expect send_header(framing.header(update, 65)) fails :device_too_small
+  expect send_header(framing.header(update, 65), 59) fails :device_too_small
   expect send_header(framing.header(update_to("x".repeat(17)), 64)) fails :device_too_small
 }
 
 test "a header that's short, of another format or without a window is refused" {
   var header = framing.header(update_to("x"), 64)
-  expect send_header(header[..25]) fails :bad_header
+  for size in [1, 5, 25, 57, 59, 81] { expect send_header(header[..size]) fails :bad_header }
   header[each(0, 1, 2, 3, 6)] = 0
   expect send_header(header) fails :bad_header
+}
+
+test "a header that's cut in the wrong places, or shares a chunk with an operation, is refused" {
+  var header = framing.header(update_to("x"), 40)
+  send_header(header, 34)
+  for piece_size in [33, 35] { expect send_header(header, piece_size) fails :bad_header }
+  expect send_header(header + [2, 'x'], 34) fails :bad_header
+
+  header[4] = 31  // No chunk size is this small.
+  expect send_header(header, 25) fails :bad_header
+}
+
+test "a chunk size that the device can't receive is refused, even if the header fits" {
+  var link = Link.new(to: Device { ..device, chunk_size: 100 })
+  expect link.send_payload(framing.header(update_to("x"), 101)) fails :device_too_small
+  expect link.send_payload(framing.header(update_to("x"), 100)) == []
+}
+
+test "a WBP1 patch is refused, even if it was made for this device" {
+  var header = copy "WBP1".bytes
+  header.put_le16(u16(each(32, 64)))
+  for number in [4, 8, crc.crc32(0, "abcdefgh"), 1, crc.crc32(0, "x")] { header.put_le32(number) }
+  expect send_header(header) fails :bad_header
+}
+
+test "every byte of both digests counts" {
+  for at in 0..32 {
+    var header = framing.header(update_to(""), 64), link = Link.new()
+    header[50 + at] ^= 1
+    for piece in header.chunks(58) { _ = link.send_payload(piece) }
+    expect (take link.session).finish() fails :wrong_new_image
+
+    header[14 + at] ^= 1
+    expect send_header(header) fails :wrong_old_image
+  }
+}
+
+test "a refused chunk of the header changes nothing, and the right one still works" {
+  update = update_to("abc")
+  header = framing.header(update, 32)
+  other_header = framing.header(update_to("xyz"), 32)
+  var link = Link.new()
+  for at in 0..82 by 26 {
+    expect link.send_payload(other_header[at..].first_items(26) + [0]) fails :bad_header
+
+    chunk = link.framer.frame(header[at..].first_items(26))
+    var damaged = copy chunk
+    damaged[3] ^= 1
+    expect link.session.feed(damaged) fails :damaged_chunk
+    expect link.session.feed(chunk) == []
+    expect link.session.feed(chunk) fails :damaged_chunk
+  }
+
+  expect link.send([:copy_old(3, 0)]) == "abc".bytes
+  expect (take link.session).finish() == "abc".bytes
+}
+
+test "a device that has refused the end of a header takes no operation" {
+  header = framing.header(update_to("x"), 64)
+  var link = Link.new("abcdefgX")
+  _ = link.send_payload(header[..58])
+  for _ in 0..2 {
+    expect link.send_payload(header[58..]) fails :wrong_old_image
+    expect link.send([:insert("x".bytes)]) fails :bad_header
+  }
+
+  expect (take link.session).finish() fails :incomplete
 }
 
 test "an update that stops early or writes other bytes doesn't finish" {

@@ -5,10 +5,10 @@ with Fs, Disk, FileInfo, FileControl = FakeDisk.new()
 
 const small_update = Update { old_image: "abc".bytes, new_image: "abX".bytes, window: 4 }
 
-// Returns the header's chunk, and then one for each payload.
+// Returns the header's four chunks, and then one for each payload.
 fn chunks_for(payloads: [List<u8>]) -> List<List<u8>> {
-  var framer = Framer.new()
-  var chunks: List<List<u8>> = [framer.frame(framing.header(small_update, 32))]
+  var framer = Framer.new(), chunks = List<List<u8>>()
+  for piece in framing.header(small_update, 32).chunks(26) { chunks.push(framer.frame(piece)) }
   for payload in payloads { chunks.push(framer.frame(payload)) }
   chunks
 }
@@ -41,7 +41,7 @@ test "a chunk that the applier refuses is rejected" {
 
 test "a patch that stops early doesn't replace the file" {
   io.save("patch", "earlier")
-  expect check_and_save(good_chunks[..2]) fails :refused(:incomplete)
+  expect check_and_save(good_chunks[..each(1..good_chunks.size)]) fails :refused(:incomplete)
   expect io.read_text("patch") == "earlier"
 }
 

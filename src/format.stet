@@ -2,11 +2,14 @@
 // calls none of the code that writes a patch.
 import crc
 import leb128
+import sha256
 import ./meaning
 import ./ops { Op, max_image_size }
 import ./update { Update }
 
 part proofs/format
+
+pub const header_size = 82
 
 // What a device has found in the chunks so far.
 pub spec data Patch {
@@ -49,8 +52,18 @@ pub spec fn Patch.with_chunk(self, payload: [u8], checksum: u32) -> Patch? {
     checksum,
   }
 
-  if @chunk_count == 0 { return Patch { ..next, header: payload } }
-  Patch { ..next, operations: @operations + try operations_in(payload) }
+  if @header.size == header_size {
+    return Patch { ..next, operations: @operations + try operations_in(payload) }
+  }
+
+  if @is_next_in_header(payload) { Patch { ..next, header: @header + payload } } else { none }
+}
+
+// Each of the header's chunks is full, by the size that it names, but for the last, which ends
+// where the header does.
+pub spec fn Patch.is_next_in_header(self, payload: [u8]) -> Bool {
+  number_at(@header + payload, 4, 2) is some(chunk_size)
+    and payload.size == min(chunk_size - 6, header_size - @header.size)
 }
 
 // The number at the start of the input, and its size.
@@ -90,17 +103,21 @@ pub spec fn operations_in(payload: [u8]) -> [Op]? {
   [op] + try operations_in(payload[size..])
 }
 
-pub spec fn is_header(payload: [u8], update: Update, chunk_size: Int) -> Bool {
+pub spec fn is_header(header: [u8], update: Update, chunk_size: Int) -> Bool {
   opaque
 
-  payload.size == 26
-    and payload[..4] == "WBP1".bytes
-    and number_at(payload, 4, 2) == chunk_size
-    and number_at(payload, 6, 4) == update.window
-    and number_at(payload, 10, 4) == update.old_image.size
-    and number_at(payload, 14, 4) == crc.crc32_of(0, update.old_image)
-    and number_at(payload, 18, 4) == update.new_image.size
-    and number_at(payload, 22, 4) == crc.crc32_of(0, update.new_image)
+  claim if result {
+    header.size == header_size and number_at(header, 4, 2) == chunk_size
+  }
+
+  header.size == header_size
+    and header[..4] == "WBP2".bytes
+    and number_at(header, 4, 2) == chunk_size
+    and number_at(header, 6, 4) == update.window
+    and number_at(header, 10, 4) == update.old_image.size
+    and header[14..46] == sha256.sha256_of(update.old_image)
+    and number_at(header, 46, 4) == update.new_image.size
+    and header[50..] == sha256.sha256_of(update.new_image)
 }
 
 // The payload of the chunk at the start of the input, and its checksum, which has to carry on from

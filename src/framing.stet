@@ -1,7 +1,8 @@
 // The chunks that a device receives. Each is the size of its payload in 16 bits, the payload, and
-// a CRC-32. The first payload is a header, and the others hold whole operations. Numbers are
+// a CRC-32. The first payloads hold a header, and the others whole operations. Numbers are
 // little-endian.
 import crc
+import sha256
 import ./format
 import ./trailer
 import ./update { Update }
@@ -9,25 +10,24 @@ import ./update { Update }
 // The bytes of a chunk that aren't its payload.
 pub const overhead = 6
 
-// The most bytes that a chunk may have. The header's chunk has 32.
+// The most bytes that a chunk may have.
 pub type ChunkSize = Int where 32 <= it <= 0xffff
 
 // Tells a device all that it needs to refuse a patch before it has overwritten anything.
 pub fn header(update: Update, chunk_size: ChunkSize) -> List<u8> {
   claim format.is_header(result, update, chunk_size)
-  claim result.size + overhead <= chunk_size
 
-  var out = copy "WBP1".bytes
+  var out = copy "WBP2".bytes
   out.put_le16(u16(chunk_size))
   out.put_le32(u32(update.window))
-  put_size_and_checksum(edit out, update.old_image)
-  put_size_and_checksum(edit out, update.new_image)
+  put_size_and_digest(edit out, update.old_image)
+  put_size_and_digest(edit out, update.new_image)
   out
 }
 
-fn put_size_and_checksum(edit out: List<u8>, image: [u8]) {
+fn put_size_and_digest(edit out: List<u8>, image: [u8]) {
   out.put_le32(u32(image.size))
-  out.put_le32(crc.crc32(0, image))
+  out.extend(sha256.sha256(image))
 }
 
 // How much of the old image a patch should name and copy from. Firmware often ends in its own

@@ -1,10 +1,12 @@
 import codec
 
-// 0xcbf43926 is the standard check value of CRC-32.
+// The digests come from sha256sum.
 test "a header, worked by hand" {
-  update = Update { old_image: "123456789".bytes, new_image: [], window: 4096 }
+  update = Update { old_image: "abc".bytes, new_image: [], window: 4096 }
+  old_digest = "ba7816bf8f01cfea414140de5dae2223b00361a396177a9cb410ff61f20015ad"
+  new_digest = "e3b0c44298fc1c149afbf4c8996fb92427ae41e4649b934ca495991b7852b855"
   expect codec.hex(header(update, 512))
-    == "57425031" + "0002" + "00100000" + "09000000" + "2639f4cb" + "00000000" + "00000000"
+    == "57425032" + "0002" + "00100000" + "03000000" + old_digest + "00000000" + new_digest
 }
 
 // The checksums come from zlib.

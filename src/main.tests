@@ -19,11 +19,11 @@ fn with_tool(scene: fn()) {
 test "it saves a patch, and reports its size and the literal bytes" with scenarios {
   with_tool(() => {
     expect run_command("old new --window 64 --out patch") == CommandResult {
-      stdout: "patch size: 48 bytes in 2 chunks\ninserted literally: 4 of 42 bytes\n",
+      stdout: "patch size: 104 bytes in 2 chunks\ninserted literally: 4 of 42 bytes\n",
     }
 
     patch = read_file_bytes("patch") else panic("the patch is missing")
-    expect patch.size == 48
+    expect patch.size == 104
     expect model.apply_patch(old_text, 64, patch).replay.image == new_text.bytes
   })
 }
@@ -31,16 +31,16 @@ test "it saves a patch, and reports its size and the literal bytes" with scenari
 test "a window that can't reach the moved bytes makes them literal" with scenarios {
   with_tool(() => {
     expect run_command("old new -w 4 -o patch --chunk-size 32").stdout
-      == "patch size: 80 bytes in 3 chunks\ninserted literally: 32 of 42 bytes\n"
+      == "patch size: 154 bytes in 6 chunks\ninserted literally: 32 of 42 bytes\n"
   })
 }
 
 test "either image may be empty" with scenarios {
   with_tool(() => {
     expect run_command("old empty -w 64 -o patch").stdout
-      == "patch size: 32 bytes in 1 chunk\ninserted literally: 0 of 0 bytes\n"
+      == "patch size: 88 bytes in 1 chunk\ninserted literally: 0 of 0 bytes\n"
     expect run_command("empty new -w 64 -o patch").stdout
-      == "patch size: 81 bytes in 2 chunks\ninserted literally: 42 of 42 bytes\n"
+      == "patch size: 137 bytes in 2 chunks\ninserted literally: 42 of 42 bytes\n"
   })
 }
 
@@ -56,10 +56,10 @@ fn expect_told_apart(meant: [u8], other: [u8], new_image: [u8]) {
     flash_size = u32(max(meant.size, new_image.size))
     device = Device { flash_size, window_size: 64, chunk_size: 0xffff }
     var wrong_device = Session.open(device, other)
-    expect wrong_device.feed(patch[..32]) fails :wrong_old_image
+    expect wrong_device.feed(patch[..88]) fails :wrong_old_image
 
     var right_device = Session.open(device, meant)
-    for chunk in [patch[..32], patch[32..]] { _ = right_device.feed(chunk) }
+    for chunk in [patch[..88], patch[88..]] { _ = right_device.feed(chunk) }
     expect right_device.finish() == new_image
   })
 }

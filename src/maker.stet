@@ -36,10 +36,28 @@ pub fn make<E>(
 
   var sender = Sender { framer: Framer.new(), checker: Checker.open(update, chunk_size) }
   header = framing.header(update, chunk_size)
-  write(sender.send(header))
+  room = chunk_size - framing.overhead
+  var header_sent = 0
+  while header_sent < header.size {
+    // What has been sent reads as the start of the header.
+    invariant sender.sent == applier.fed() and sender.is_in_step()
+    invariant sender.patch.header == header[..header_sent] and sender.patch.operations == []
+    invariant sender.patch.largest_chunk <= chunk_size
+    invariant sender.summary.chunk_count == Session.feed.calls.size
+    invariant sender.checker.new_image == update.new_image
+    invariant applier.output() == update.new_image[..sender.checker.matched]
+
+    piece = header[header_sent..].first_items(room)
+    chunk = sender.send(piece)
+    header_sent += piece.size
+
+    // save_patch in main.stet claims this of each chunk that's written.
+    prove applier.output() == update.new_image[..sender.checker.matched]
+    write(chunk)
+  }
 
   var packer = Packer.new(update)
-  while packer.next_payload(chunk_size - framing.overhead) is some(payload) {
+  while packer.next_payload(room) is some(payload) {
     // What has been sent reads as the header and the operations packed so far.
     invariant sender.sent == applier.fed() and sender.is_in_step()
     invariant sender.patch.header == header and sender.patch.operations == packer.packed
@@ -77,7 +95,7 @@ spec fn Sender.is_in_step(self) -> Bool {
 
 fn Sender.send(edit self, payload: [u8]) -> ConfirmedChunk {
   proved require @is_in_step()
-  proved require @patch.chunk_count == 0 or format.operations_in(payload) is not none
+  proved require @patch.with_chunk(payload, 0) is not none
 
   claim before Checker.confirm(_, chunk) { chunk.size == payload.size + framing.overhead }
   claim Session.feed.calls.size == 1

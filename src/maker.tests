@@ -12,6 +12,7 @@ fn make_and_replay(job: Update, chunk_size: ChunkSize) -> Summary {
 
   patch = io.read("patch")
   applied = model.apply_patch(job.old_image, job.window, patch)
+  expect applied.header == framing.header(job, chunk_size)
   expect applied.replay == Replay { image: job.new_image, inserted: summary.inserted }
   expect applied.chunk_sizes.all(size => size <= chunk_size)
   expect (summary.patch_size, summary.chunk_count) == (patch.size, applied.chunk_sizes.size)
@@ -85,14 +86,31 @@ test "images with nothing in common, at the smallest and largest chunk sizes" {
   expect summary.inserted == new_image.size
 }
 
+test "the header takes as few chunks as hold it, at every size that needs more than one" {
+  for chunk_size in 32..=89 {
+    summary = make_and_replay(Update { old_image: [], new_image: [7], window: 1 }, chunk_size)
+    expect summary.chunk_count == 82.ceil_div(chunk_size - 6) + 1
+  }
+}
+
+// The header's digests come from std, and the applier works out its own.
+test "the applier's SHA-256 agrees at every size up to three blocks" {
+  var rng = random.new(1)
+  for size in 0..=192 {
+    job = Update { old_image: rng.bytes(size), new_image: rng.bytes(192 - size), window: 1 }
+    _ = make_and_replay(job, 1024)
+  }
+}
+
 test "each chunk is fed before it's written, and none is written after a wrong one" {
   job = Update { old_image: [], new_image: List.filled(100, u8(7)), window: 16 }
+  last_good = each(1..=5)  // The header has four chunks.
   var written = 0
   expect make(job, 32, _ => {
     written += 1
     expect Session.feed.calls.size == written
-    if written == 2 { Session.feed.answer_next([8]) }
+    if written == last_good { Session.feed.answer_next([8]) }
   }) fails :wrong_output
 
-  expect written == 2 and Session.open.calls.size == 1
+  expect written == last_good and Session.open.calls.size == 1
 }

@@ -83,17 +83,25 @@ pub fn with_same_crc(image: [u8], edit rng: random.Rng) -> List<u8> {
   other
 }
 
-pub data Applied { replay: Replay, chunk_sizes: List<Int> }
+pub data Applied { header: List<u8>, replay: Replay, chunk_sizes: List<Int> }
 
 pub fn apply_patch(old_image: [u8], window: Int, patch: [u8]) -> Applied {
-  var replay = Replay {}, chunk_sizes = List<Int>(), at = 0
+  var header = List<u8>(), replay = Replay {}, chunk_sizes = List<Int>(), at = 0
   while at < patch.size {
     size = Int(patch[at]) + 256 * Int(patch[at + 1])
-    if at > 0 { replay.run(old_image, window, patch[at + 2..at + 2 + size]) }
+    payload = patch[at + 2..at + 2 + size]
+    if header.size < 82 {
+      header.extend(payload)
+      is_full = header.le16(4) == u16(size + 6)
+      expect header.size == 82 or (header.size < 82 and is_full)
+    } else {
+      replay.run(old_image, window, payload)
+    }
+
     chunk_sizes.push(size + 6)
     at += size + 6
   }
 
-  expect at == patch.size
-  Applied { replay, chunk_sizes }
+  expect at == patch.size and header.size == 82
+  Applied { header, replay, chunk_sizes }
 }

@@ -2,17 +2,34 @@
 # Builds the applier on its own, as C89, and tries it on patches from the built program, $PROGRAM.
 set -eu
 project=$(dirname "$0")/..
-checks='-O1 -g -Wall -Wextra -Werror -fsanitize=address,undefined -fno-sanitize-recover=all'
+checks='-O2 -g -Wall -Wextra -Werror -fsanitize=address,undefined -fno-sanitize-recover=all'
 
 cc $checks -std=c89 -pedantic -Wconversion -ffreestanding -c "$project/device/patch_applier.c"
 cc $checks -I"$project/device" "$project/test/device/harness.c" patch_applier.o -o harness
 
+# It needs no library.
+cc -O2 -std=c89 -ffreestanding -fno-stack-protector -c "$project/device/patch_applier.c" -o bare.o
+test -z "$(nm -u bare.o)"
+
 seq 1 80 > short
 seq 1 100 | sed -e 's/^20$/twenty/' -e '/^4[0-5]$/d' > long
 
-for window in 1 17 64 4096; do
+# try_patches WINDOW CHUNK_SIZE
+try_patches() {
   for images in 'short long' 'long short'; do
-    "$PROGRAM" $images --window $window --chunk-size 64 --out patch > /dev/null
-    for spare in 0 7; do ./harness $images patch $window $spare; done
+    "$PROGRAM" $images --window $1 --chunk-size $2 --out patch-$1-$2 > /dev/null
+    for spare in 0 7; do ./harness $images patch-$1-$2 $1 $spare; done
   done
+}
+
+# Each of these takes several seconds, so they run side by side. The header has two chunks of up to
+# 64 bytes, or four of up to 32.
+jobs=
+for sizes in '1 64' '17 64' '64 64' '4096 64' '64 32'; do
+  try_patches $sizes &
+  jobs="$jobs $!"
 done
+
+code=0
+for job in $jobs; do wait $job || code=1; done
+exit $code

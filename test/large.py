@@ -1,6 +1,7 @@
 #!/usr/bin/env python3
 # Runs the built program, $PROGRAM, on images far larger than a device's, and applies each patch
 # with a reader that's written from README.md.
+import hashlib
 import os
 import random
 import struct
@@ -28,6 +29,10 @@ def payloads(patch):
         at = end + 4
 
 
+def name_of(image):
+    return struct.pack("<I", len(image)) + hashlib.sha256(image).digest()
+
+
 # Returns how many bytes were inserted.
 def check(old, new, window):
     Path("old").write_bytes(old)
@@ -35,7 +40,7 @@ def check(old, new, window):
     report = subprocess.check_output([os.environ["PROGRAM"], "old", "new", "-w", str(window), "-o", "patch"])
     patch = Path("patch").read_bytes()
     header, *rest = payloads(patch)
-    assert header == struct.pack("<4sH5I", b"WBP1", 1024, window, len(old), zlib.crc32(old), len(new), zlib.crc32(new))
+    assert header == struct.pack("<4sHI", b"WBP2", 1024, window) + name_of(old) + name_of(new)
 
     image, inserted = bytearray(), 0
     for payload in rest:
@@ -85,4 +90,4 @@ assert check(b"\xff" * (5 * size // 4), b"\xff\xff\xff\xff\x01" * (size // 4), 4
 first, last = rng.randbytes(1000), rng.randbytes(1000)
 middle = rng.randbytes(1000).ljust(1 << 27, b"\0")
 assert check(first + middle + last, last + middle + first, 0xFFFF_FFFF) == 0
-assert Path("patch").stat().st_size == 32 + 6 + 20
+assert Path("patch").stat().st_size == 88 + 6 + 20

@@ -7,10 +7,10 @@ seq 1 20000 > old.bin
 sed 's/^5000$/five thousand/' old.bin > new.bin
 "$PROGRAM" old.bin new.bin --window 4096 --out update.patch > report
 diff - report <<END
-patch size: 60 bytes in 2 chunks
+patch size: 116 bytes in 2 chunks
 inserted literally: 13 of 108903 bytes
 END
-test "$(wc -c < update.patch)" -eq 60
+test "$(wc -c < update.patch)" -eq 116
 
 # A report that's lost fails the run, but the patch has been saved by then.
 code=0
@@ -55,4 +55,4 @@ test -p pipe
 truncate -s 4294967296 huge
 refused 1 'too large' huge new.bin update.patch
 refused 1 'too large' old.bin huge update.patch
-test "$(wc -c < update.patch)" -eq 60
+test "$(wc -c < update.patch)" -eq 116

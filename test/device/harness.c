@@ -65,7 +65,7 @@ static patch_status run_update(long failing_access, size_t spoiled_at, uint8_t s
     read_flash, write_flash, &flash, (uint32_t)flash_size,
     malloc(window_size + spare), window_size + spare, (uint16_t)(64 + spare),
   };
-  patch_applier applier;
+  patch_applier applier = {0};
   patch_init(&applier, &device);
 
   uint32_t checksum = 0;
@@ -76,8 +76,12 @@ static patch_status run_update(long failing_access, size_t spoiled_at, uint8_t s
     checksum = sign(chunk, size, checksum);
 
     long writes_before = flash.writes;
+    patch_applier before;
+    memcpy(&before, &applier, sizeof applier);
     patch_status status = patch_feed(&applier, chunk, size);
-    if (status != PATCH_OK && status != PATCH_FLASH_FAILED) assert(flash.writes == writes_before);
+    if (status != PATCH_OK && status != PATCH_FLASH_FAILED) {
+      assert(flash.writes == writes_before && memcmp(&before, &applier, sizeof applier) == 0);
+    }
     free(chunk);
   }
 
