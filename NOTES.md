@@ -23,6 +23,5 @@
 - The patch size that's reported is the file's, with its header and checksums.
 - A device refuses a patch at its header if it has less window, chunk or flash space than the patch names. It may have more. Where the header has several chunks, the refusal may come as late as the last.
 - A header that's cut in any other way than README.md gives, or names a chunk size below 32, is refused as a bad header.
-- If the old image ends in its own CRC-32, a device doesn't check those four bytes. About one in a thousand other images of 1 MiB ends in what looks like one, and larger images more often. A device that differs only there then takes the patch, and ends with exactly the new image.
 - If the new image is shorter than the old one, the flash after its end is left as it was.
 - The checksums and digests catch accidents, and not forgery. A patch isn't signed.

@@ -32,11 +32,9 @@ A patch is its chunks, end to end. Fixed-size numbers are little-endian, and var
 | An insert | The varint `2 × length`, and then that many bytes |
 | A copy | The varint `2 × length + 1`, and then `shift` as a zigzag varint |
 
-A device writes nothing until it has the whole header, and has found that its flash begins with the old image. `patch_finish` passes only if the flash then begins with the new one. Both go by SHA-256, whose bytes are in the order that `sha256sum` prints. A `WBP1` patch is refused as a bad header.
+A device writes nothing until it has the whole header, and has found that its flash begins with the old image. `patch_finish` passes only if the flash then begins with the new one. Both go by the SHA-256 of the whole file, whose bytes are in the order that `sha256sum` prints. A `WBP1` patch is refused as a bad header.
 
 A copy writes old byte `p + shift` at each position `p`. It needs `-window <= 2 × shift < window`.
-
-If the old image ends in a CRC-32 of the bytes before it, those four bytes don't count as part of it, for the header or for a copy. With them, all such builds would have the same checksum. That CRC may begin anywhere in the image, and its register may or may not be inverted at the start and at the end. Four bytes of `00` or `ff` are taken for padding.
 
 ## What's proved
 The proofs go by a description of a device, which is separate from the code that makes a patch. src/format.stet says how it reads the bytes, and src/meaning.stet what the operations do.
@@ -61,7 +59,6 @@ Where the proofs stop:
 - They follow the bytes as far as the one-line `append` in src/checker.stet, which hands them to Stet's `io.save_with`. What reaches the disk from there is only tested.
 - They begin with the options that Stet's `cli.read` returns. Which argument goes in which option is only tested.
 - They don't say that a run succeeds, or that it ends.
-- They allow for up to four bytes being left off the old image. That this happens just when those are a CRC-32 of its own is only tested.
 
 ## What's checked on every run
 The C applier's output is compared with the new image after each chunk, and its flash is compared again at the end.

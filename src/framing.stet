@@ -4,7 +4,6 @@
 import crc
 import sha256
 import ./format
-import ./trailer
 import ./update { Update }
 
 // The bytes of a chunk that aren't its payload.
@@ -28,15 +27,6 @@ pub fn header(update: Update, chunk_size: ChunkSize) -> List<u8> {
 fn put_size_and_digest(edit out: List<u8>, image: [u8]) {
   out.put_le32(u32(image.size))
   out.extend(sha256.sha256(image))
-}
-
-// How much of the old image a patch should name and copy from. Firmware often ends in its own
-// CRC-32, which hides all that it covers from the header's checksum, so a device would take a patch
-// that's meant for another build. Leaving out those four bytes tells them apart.
-pub fn size_to_name(old_image: [u8]) -> Size {
-  claim old_image.size - 4 <= result <= old_image.size
-
-  if trailer.is_checksum(old_image) { old_image.size - trailer.size } else { old_image.size }
 }
 
 // Each chunk's checksum carries on from the one before, so that a device notices a chunk that's

@@ -42,7 +42,7 @@ fn run(options: Options) {
       and update.window == options.window
       and chunk_size == options.chunk_size
       and (any io.read(path, _) returned image {
-        path == options.old_file.path() and update.old_image == image[..framing.size_to_name(image)]
+        path == options.old_file.path() and update.old_image == image
       })
       and (any io.read(path, _) returned image {
         path == options.new_file.path() and update.new_image == image
@@ -72,8 +72,7 @@ fn run(options: Options) {
     fail OutputIsInput {}
   }
 
-  var old_image = read_image(options.old_file.path())
-  old_image.truncate(framing.size_to_name(old_image))
+  old_image = read_image(options.old_file.path())
   new_image = read_image(options.new_file.path())
   update = Update { old_image, new_image, window: options.window }
 

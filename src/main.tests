@@ -44,6 +44,38 @@ test "either image may be empty" with scenarios {
   })
 }
 
+// Returns the report on a patch between these images.
+fn report_on(old_image: [u8], new_image: [u8], options: Str) -> Text {
+  var report = ""
+  with_tool(() => {
+    write_file("old", old_image)
+    write_file("new", new_image)
+    outcome = run_command("old new -o patch {options}")
+    expect outcome.exit_code == 0
+    report = outcome.stdout
+  })
+
+  report
+}
+
+test "the report counts the header's chunks" with scenarios {
+  (chunk_size, size, chunks) = each((32, 114, 5), (87, 102, 3))
+  expect report_on(old_text, old_text, "-w 64 --chunk-size {chunk_size}")
+    == "patch size: {size} bytes in {chunks} chunks\ninserted literally: 0 of 43 bytes\n"
+}
+
+test "the header fits one chunk of 88 bytes" with scenarios {
+  expect report_on(old_text, "v2 {old_text}", "-w 64 --chunk-size 88")
+    == "patch size: 100 bytes in 2 chunks\ninserted literally: 3 of 46 bytes\n"
+}
+
+test "an image's own CRC-32 is copied with the rest of it" with scenarios {
+  image = with_own_checksum("firmware build 44, which ends in its own CRC-32: ")
+  expect image.ends_with("v5M8")
+  expect report_on(image, image, "-w 64")
+    == "patch size: 96 bytes in 2 chunks\ninserted literally: 0 of 53 bytes\n"
+}
+
 // Makes a patch from `meant` to `new_image`. It has to update a device that holds `meant`, and one
 // that holds `other` has to refuse its header.
 fn expect_told_apart(meant: [u8], other: [u8], new_image: [u8]) {
@@ -115,10 +147,11 @@ test "builds are told apart if more follows their CRC-32, or it has its own seed
   expect_told_apart(layout.image("v1", 1), layout.image("v1", 2), layout.image("v2", 1))
 }
 
-test "the last bytes of an image with no CRC-32 of its own still tell it apart" with scenarios {
-  meant = old_text.bytes + List.filled(each(0, 100), u8(each(0, 0xff)))
+test "the last bytes of an image tell it apart, even if they're its own CRC-32" with scenarios {
+  padded = old_text.bytes + List.filled(each(0, 100), u8(each(0, 0xff)))
+  meant = each(padded, with_own_checksum(old_text))
   var other = copy meant
-  other[other.size - 1] ^= 1
+  other[other.size - each(1..=4)] ^= 1
   expect_told_apart(meant, other, new_text)
 }
 
