@@ -1,10 +1,7 @@
 # Notes
 
 ## Open questions
-- **Where does the window lie?** The spec says only "around" the write position. We take the window size to be all of the RAM that holds old bytes, with half of it (rounded down) behind the write position, and the rest from that position on. A window of 4096 reaches 2048 bytes back and 2047 ahead.
-- **Does the window move during a copy?** We take it to move with every byte that's written, so a copy may be longer than the window.
-- **Which format do the devices in the field read?** The spec gives none, and asks for their applier to be written here, so both are ours. If devices already run some other applier, it has to replace ours before a patch is shipped.
-- **What if a device loses power during an update?** The spec doesn't say. The update is in place and the window is in RAM, so the applier can't resume, and the device needs a whole image.
+None.
 
 ## Rules that must always hold
 1. A copy never reads outside the old image, or outside the window around the byte that's being written.
@@ -17,6 +14,7 @@
 8. Unless the flash fails, a chunk that's refused changes nothing and may be sent again, in the header too.
 
 ## Other rules
+- The format and the applier are ours to define. No other applier has to read a patch.
 - An image or a window may have up to 4,294,967,295 bytes, since the format counts in 32 bits. Either image may be empty.
 - `--out` may not be one of the images, even through a link. Nor may it be a pipe, since part of a patch couldn't be taken back.
 - A run that's killed may leave a hidden file beside the patch file. The next run that saves there removes it.

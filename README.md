@@ -13,12 +13,14 @@ That prints:
     patch size: 116 bytes in 2 chunks
     inserted literally: 13 of 108903 bytes
 
-- `--window` is how many old bytes the device holds. Half of them are behind the byte that's being written. Anything that has moved further than the window reaches is inserted literally.
+- `--window` is how many old bytes the device holds. That's all of its RAM for them. Half of them, rounded down, are behind the byte that's being written, so a window of 4096 reaches 2048 bytes back and 2047 ahead. It moves with each byte, so a copy may be longer than the window. Anything that has moved further than the window reaches is inserted literally.
 - `--chunk-size` is the largest chunk that the device can receive, from 32 to 65535 bytes. It's 1024 by default.
 - It exits with 1 if a file can't be read or written, 2 for a wrong command line, and 3 if the applier doesn't confirm the patch. The patch file is replaced only by a whole patch.
 - The report is printed after the patch is saved. If it can't be written, the patch stays, and the exit code is 101, or 141 for a closed pipe.
 
 The applier is in device/. It's C89 with `<stdint.h>`, and uses no heap and no library. device/patch_applier.h says how firmware calls it.
+
+An update that's cut off can't be resumed or started again, since it's made in place and the window is in RAM. Once it has changed the flash, the device needs a whole image.
 
 ## The format
 A patch is its chunks, end to end. Fixed-size numbers are little-endian, and varints are LEB128, of at most five bytes.
