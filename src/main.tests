@@ -76,6 +76,51 @@ test "an image's own CRC-32 is copied with the rest of it" with scenarios {
     == "patch size: 96 bytes in 2 chunks\ninserted literally: 0 of 53 bytes\n"
 }
 
+// Spells out hex digits as 0s and 1s.
+fn binary(hex: Str) -> List<u8> {
+  hex.replace("\n", "").bytes.flat_map(digit => {
+    value = digit.to_digit(16) else panic("that isn't hex")
+    copy Int(value).to_radix(2, 4).bytes
+  })
+}
+
+const flag_bits = """
+  5de77bcdde03c1a983304db1883fd31827b7dd0c1c7695d9887aa6a47e9fba8c77d9ed91546dab384a23e6896b751f72
+  4bd43679cac86b27b538b7f4e5cb89e34c0d48f951c2147122d89727008fa1f53111d0718fdfa74e17394a1b5a59bdc7
+  683d30d22ab610f816c36cb71cc05f53ba5fa6cee2e570214d63eb3cb2
+  """
+
+test "a table of flags that has moved later is one copy" with scenarios {
+  image = binary(flag_bits).flat_map(bit => concat([[bit], "000"]))
+  expect report_on(image, concat(["abc", image]), "-w 4096")
+    == "patch size: 101 bytes in 2 chunks\ninserted literally: 3 of 4003 bytes\n"
+}
+
+const random_bits = """
+  145817df1b63a1206376b174dfb4787906b304738100aaba237845b95008024030fbbd58a4d748b6aea6dccc6509e2cd
+  9987abd5915795e3cd827b7adf59430c9499b51fe458aefbfd58d85084baa9cb2202a4f03af17fa6ede4ecb5a781e365
+  85d521d32a18c4df744153aa2b8edc35c726ad40308bcd2596b0061545c4335deaa30e324b153cd7e4d3e86e39696dff
+  bd66a3fec39f3a748a583201c992c5017cbc19de6baa0b36cba194464be9d652553c82b5f2911c98b14cb199f0dbab05
+  8ed613a0cc94d1b5d3ec4ee04d1464a4645a758d49372c36687f711d858eef21f1e1f6c8680453727cd80f5bea90185b
+  a19cb2f9b5315414de02228344c3affdc607dedcf8913d6f7b0de27b4777d24f9f385e049a98dfb7876a6b3842282170
+  6b8b44e474e3449eca30b52d06c6c020b4021a70212c35b5c8af9d9f4ed6174f9075bfb8eb22adf50aeeefe69df678a3
+  fcca3416d2a25a5710e9ceba5128adc6a773674111e1872b3080a328281c2241f603813bb2e5643c84596c4608e7ae47
+  0626159e186c6b9acc3d1488f333895a299919c5d5a1e9889cc94b5ad72bb4cf88dfd3472300201bf945c3943305c146
+  1faa12e3afe50ac88a3c9ce29b514bfe21f953d8449ffce19930d5d21042b51205a9661f22bfa1afa7c7547eef6bd011
+  827101215fa0ab628ded3da5c376677e26b06c3162ceb4cfb59eabe4c808ad807958db805c427c41568e9144724bb381
+  73a302376124175b4cddeefa75db959f46464f6ac08651e355f333605f967d6aa8f296c134e6e0414660732af330fb39
+  45ddb1789705894d280dad42c5edec466595d0b0acfabe67944e36801e989d7cd7b705b2677d60fe061d56c63322bc6d
+  3ff00dc24d17ca43dbb566d75ada42a3ad8594a2266e416d3022ccf5e7b97e2796fcaeb0df8bcfe863c0b30dea69cd3e
+  5e3aadace634ff2bb4b37bb900f19342b75891a7f2303da82ecacb8c0a2366524b3adeae41c7c59318d54d52f712fad6
+  6348ee0a76e786e41b2419659ad93872edd7e49410139daa7a4dbeaa0b9e
+  """
+
+test "0s and 1s that have moved earlier are one copy" with scenarios {
+  image = binary(random_bits)
+  expect report_on(image, image[40..], "-w 16384")
+    == "patch size: 97 bytes in 2 chunks\ninserted literally: 0 of 5960 bytes\n"
+}
+
 // Makes a patch from `meant` to `new_image`. It has to update a device that holds `meant`, and one
 // that holds `other` has to refuse its header.
 fn expect_told_apart(meant: [u8], other: [u8], new_image: [u8]) {

@@ -114,3 +114,22 @@ test "each chunk is fed before it's written, and none is written after a wrong o
 
   expect written == last_good and Session.open.calls.size == 1
 }
+
+fn patch_size(old_image: [u8], new_image: [u8], window: update.Window) -> Int {
+  make(Update { old_image, new_image, window }, 1024, _ => {}).patch_size
+}
+
+test "a larger window doesn't swell the patch for 256 KiB of flags" {
+  var rng = random.new(1), flags = List<u8>()
+  for _ in 0..65536 { flags.put_le32(u32(rng.below(2))) }
+
+  var with_additions = List<u8>()
+  for piece in flags.chunks(flags.size.ceil_div(20)) {
+    with_additions.append(rng.bytes(12) + piece)
+  }
+
+  for edited in ["abc".bytes + flags, with_additions] {
+    limit = 2 * patch_size(flags, edited, 1024)
+    for window in [2048, 4096, 16384, 65536] { expect patch_size(flags, edited, window) <= limit }
+  }
+}
