@@ -3,6 +3,7 @@ import random
 import system { FakeDisk }
 import ./applier { Device }
 import ./model { Images, Replay }
+import ./tables { Change, Table }
 
 with Fs, Disk, FileInfo, FileControl = FakeDisk.new()
 
@@ -132,4 +133,19 @@ test "a larger window doesn't swell the patch for 256 KiB of flags" {
     limit = 2 * patch_size(flags, edited, 1024)
     for window in [2048, 4096, 16384, 65536] { expect patch_size(flags, edited, window) <= limit }
   }
+}
+
+type LargerWindow = Int where 1024 < it <= 65536
+
+test "on any edited table, a larger window's patch is at most twice the size of 1024's" (
+  pattern: Table,
+  changes: List<Change>,
+  code_size: u8,
+  window: LargerWindow,
+) {
+  var rng = random.new(pattern.seed)
+  image = concat([rng.bytes(Int(code_size) * 8), pattern.image(40_000), rng.bytes(code_size)])
+  edited = tables.edited(image, changes, edit rng)
+  limit = 2 * patch_size(image, edited, 1024)
+  for larger in [window, 65536] { expect patch_size(image, edited, larger) <= limit }
 }

@@ -1,4 +1,5 @@
 import random
+import ./tables { Table }
 
 fn matches(old_image: [u8], new_image: [u8], window: update.Window) -> List<Match> {
   job = Update { old_image, new_image, window }
@@ -53,4 +54,16 @@ test "a short match gives way to a longer one that starts a byte later" {
 test "the longest of several candidates is chosen" {
   expect matches("-abcde-abcdefgh-abcdef-", "abcdefgh", 64)
     == [Match { at: 0, length: 8, shift: 7 }]
+}
+
+type NearShift = Int where 0 <= it < 512
+
+test "any table that has moved a little earlier is one match, in any window that reaches" (
+  pattern: Table,
+  shift: NearShift,
+  spare_window: u16,
+) {
+  image = pattern.image(40_000)
+  found = matches(image, image[shift..], 2 * shift + 1 + spare_window)
+  expect found.map(it => (it.at, it.length)) == [(0, image.size - shift)]
 }
