@@ -38,6 +38,12 @@ A device writes nothing until it has the whole header, and has found that its fl
 
 A copy writes old byte `p + shift` at each position `p`. It needs `-window <= 2 × shift < window`.
 
+## How small a patch is
+The search is greedy, so a patch may not be the smallest possible.
+
+- It always looks through all that a window of 1024 would reach, which is 512 bytes back and 511 ahead. So if nothing has moved further than that, the patch for a repetitive image, such as a table of flags or a two-color picture, is at most twice as large at any window up to 65536 as at 1024.
+- Further away, it tries only the 128 places furthest ahead that begin with the same four bytes, and stops at a match of 512 bytes. So in a repetitive image it can miss a longer move, and a larger window can then give a larger patch.
+
 ## What's proved
 The proofs go by a description of a device, which is separate from the code that makes a patch. src/format.stet says how it reads the bytes, and src/meaning.stet what the operations do.
 
@@ -72,4 +78,4 @@ The C applier's output is compared with the new image after each chunk, and its 
 - That a kill, a power loss or a failing disk leaves the earlier patch file or the whole new one. That a link to an image, a pipe and an image that's too large are refused, and the exit codes.
 - That the applier writes nothing for the wrong old image, and doesn't pass a wrong new one, even if its CRC-32 is right. Its SHA-256 is compared with Stet's on every run, and Stet's with Python's in a test.
 - That a chunk that's damaged, out of order or refused for any other reason changes nothing, and that the applier stays in its buffers when it's given hostile chunks or its flash fails.
-- That the matches are good ones. The search is greedy, so a patch may not be the smallest possible.
+- That the matches are good ones, and all that's said above of a patch's size. The limit of twice is tried on drawn tables of two values, with drawn edits.

@@ -8,6 +8,9 @@ import ./update { Update }
 const max_candidates = 128
 const long_enough = 512
 
+// Whatever those bounds cut short, the search still covers all that a window of this size reaches.
+const nearby_window = 1024
+
 // The new image's bytes from `at` on are also in the old image, from `at + shift` on.
 pub data Match { at: Size, length: Length, shift: Shift }
 
@@ -16,6 +19,10 @@ pub spec fn Match.is_sound(self, update: Update) -> Bool {
     and update.can_copy(@at, @length, @shift)
     and update.old_image[@at + @shift..@at + @shift + @length]
       == update.new_image[@at..@at + @length]
+}
+
+spec fn is_sound_at(candidate: Match?, update: Update, at: Int) -> Bool {
+  if candidate is some(found) { found.at == at and found.is_sound(update) } else { true }
 }
 
 // How many bytes a copy saves over inserting. It costs its two varints, and usually another to
@@ -46,7 +53,7 @@ pub fn Matcher.next(edit self, update: Update, start: Size) -> Match? {
     }
 
     chosen = here
-    if chosen is some(found) and found.length >= long_enough { break }
+    if is_long_enough(chosen) { break }
   }
 
   if chosen is some(found) { @last_shift = found.shift }
@@ -55,47 +62,80 @@ pub fn Matcher.next(edit self, update: Update, start: Size) -> Match? {
 
 fn saving_of(found: Match?) -> Int { found?.saving() else 0 }
 
-// Returns the match at this position that saves the most, if any saves something.
+// Returns the best match that it finds at this position, if any saves something.
 fn Matcher.best_at(edit self, update: Update, at: Size) -> Match? {
   require at < update.new_image.size
 
-  claim if result is some(found) { found.at == at and found.is_sound(update) }
+  claim is_sound_at(result, update, at)
 
   // After a small edit, the old image usually carries on where it left off.
   var best: Match? = none
   keep_better(edit best, match_at(update, at, at + @last_shift))
 
-  (window_start, window_end) = window_at(update, at)
-  @index.slide_to(window_start, window_end)
-  var candidate = @index.last_like(update.new_image[at..])
-  for _ in 0..max_candidates {
-    if best is some(found) and found.length >= long_enough { break }
-    source = candidate else break
-    if source < window_start { break }
-    keep_better(edit best, match_at(update, at, source))
-    candidate = @index.previous(source)
-  }
-
+  has_tried_all = search_index(edit best, edit @index, update, at)
+  if not has_tried_all { search_nearby(edit best, update, at) }
   best
 }
+
+// Returns whether it has tried every candidate that the index has.
+fn search_index(edit best: Match?, edit index: Index, update: Update, at: Size) -> Bool {
+  require at < update.new_image.size
+
+  claim if is_sound_at(old best, update, at) { is_sound_at(best, update, at) }
+
+  (window_start, window_end) = window_at(update, at, update.window)
+  index.slide_to(window_start, window_end)
+  var candidate = index.last_like(update.new_image[at..])
+  for _ in 0..max_candidates {
+    source = candidate else return true
+    if source < window_start { return true }
+    if is_long_enough(best) { break }
+    keep_better(edit best, match_at(update, at, source))
+    candidate = index.previous(source)
+  }
+
+  false
+}
+
+// An index offers the places furthest ahead first, so in a large window that's full of repeats it
+// never gets to the near ones. This looks through all of those for a longer match.
+fn search_nearby(edit best: Match?, update: Update, at: Size) {
+  require at < update.new_image.size
+
+  claim if is_sound_at(old best, update, at) { is_sound_at(best, update, at) }
+
+  (start, end) = window_at(update, at, min(update.window, nearby_window))
+  var source = start, longest = best?.length else index.key_size - 1
+  while source < end {
+    longer = update.new_image.slice(at, at + longest + 1) else break
+    unsearched = update.old_image[source..].first_items(end - source + longest)
+    source += unsearched.find_bytes(longer) else break
+    found = match_at(update, at, source) else panic("the bytes that were found don't match")
+    keep_better(edit best, found)
+    longest = found.length
+    source += 1
+  }
+}
+
+fn is_long_enough(found: Match?) -> Bool { (found?.length else 0) >= long_enough }
 
 fn keep_better(edit best: Match?, other: Match?) {
   if saving_of(other) > saving_of(best) { best = other }
 }
 
-// Returns the range of old positions that the device can read while it writes this one.
-fn window_at(update: Update, at: Size) -> (Size, Size) {
-  behind = update.window / 2
-  (max(at - behind, 0), min(at + update.window - behind, update.old_image.size))
+// Returns the range of old positions that a window of this size holds while `at` is written.
+fn window_at(update: Update, at: Size, window: Size) -> (Size, Size) {
+  behind = window / 2
+  (max(at - behind, 0), min(at + window - behind, update.old_image.size))
 }
 
 // Every match is made here, so no hint can lead to a wrong one.
 fn match_at(update: Update, at: Size, source: Int) -> Match? {
   require at < update.new_image.size
 
-  claim if result is some(found) { found.at == at and found.is_sound(update) }
+  claim is_sound_at(result, update, at)
 
-  (window_start, window_end) = window_at(update, at)
+  (window_start, window_end) = window_at(update, at, update.window)
   if source < window_start or source >= window_end { return none }
   shared = update.new_image[at..].common_prefix(update.old_image[source..])
   Match { at, length: try Length.of(shared.size), shift: source - at }

@@ -67,3 +67,11 @@ test "any table that has moved a little earlier is one match, in any window that
   found = matches(image, image[shift..], 2 * shift + 1 + spare_window)
   expect found.map(it => (it.at, it.length)) == [(0, image.size - shift)]
 }
+
+test "a table of long runs is found at both ends of a window of 1024, in any larger one" {
+  image = Table { seed: 1, width: 2, run_bits: 11, is_flags: false }.image(100_000)
+  window = each(1024, 1025, 65536, 0xffff_ffff)
+  expect matches(image, concat([List.filled(512, u8(0)), image]), window)
+    == [Match { at: 512, length: 100_000, shift: -512 }]
+  expect matches(image, image[511..], window) == [Match { at: 0, length: 99_489, shift: 511 }]
+}
