@@ -149,3 +149,8 @@ test "on any edited table, a larger window's patch is at most twice the size of 
   limit = 2 * patch_size(image, edited, 1024)
   for larger in [window, 65536] { expect patch_size(image, edited, larger) <= limit }
 }
+
+test "flags that have moved out of the reach of 1024 cost no more at 16384 than at 4096" {
+  flags = Table { seed: 1, width: 4, run_bits: 0, is_flags: true }.image(256 * 1024)
+  expect patch_size(flags, flags[2000..], 16384) <= patch_size(flags, flags[2000..], 4096)
+}
