@@ -75,3 +75,22 @@ test "a table of long runs is found at both ends of a window of 1024, in any lar
     == [Match { at: 512, length: 100_000, shift: -512 }]
   expect matches(image, image[511..], window) == [Match { at: 0, length: 99_489, shift: 511 }]
 }
+
+type FarShift = Int where 512 <= it < 32768
+type NarrowWidth = Int where 1 <= it <= 4
+
+test "random flags that have moved far are one match, in any window that reaches" (
+  seed: u64,
+  width: NarrowWidth,
+  is_flags: Bool,
+  shift: FarShift,
+) {
+  image = Table { seed, width, run_bits: 0, is_flags }.image(100_000)
+  moved_later = List.filled(shift, u8(7)) + image
+  for window in [2 * shift + 1, min(4 * shift, 65536), 65536] {
+    expect matches(image, image[shift..], window)
+      == [Match { at: 0, length: image.size - shift, shift }]
+    expect matches(image, moved_later, window)
+      == [Match { at: shift, length: image.size, shift: -shift }]
+  }
+}
