@@ -11,6 +11,12 @@ const long_enough = 512
 // Whatever those bounds cut short, the search still covers all that a window of this size reaches.
 const nearby_window = 1024
 
+// In a table of a few values, four bytes look the same almost everywhere, and it takes many more to
+// tell places apart. The long keys cover only so much of the window, to bound their memory.
+const short_key = 4
+const long_key = 64
+const long_key_window = 65536
+
 // The new image's bytes from `at` on are also in the old image, from `at + shift` on.
 pub data Match { at: Size, length: Length, shift: Shift }
 
@@ -33,10 +39,14 @@ fn Match.saving(self) -> Int {
 
 fn varint_size(number: u64) -> Int { max(number.bit_width(), 1).ceil_div(7) }
 
-pub type Matcher { index: Index, last_shift: Shift }
+pub type Matcher { by_short_key: Index<short_key>, by_long_key: Index<long_key>, last_shift: Shift }
 
 pub fn Matcher.new(update: Update) -> Matcher {
-  Matcher { index: Index.new(update.old_image, update.window), last_shift: 0 }
+  Matcher {
+    by_short_key: Index.new(update.old_image, update.window),
+    by_long_key: Index.new(update.old_image, min(update.window, long_key_window)),
+    last_shift: 0,
+  }
 }
 
 // Returns the first match from `start` on that's worth a copy. Start each search where the last
@@ -72,18 +82,26 @@ fn Matcher.best_at(edit self, update: Update, at: Size) -> Match? {
   var best: Match? = none
   keep_better(edit best, match_at(update, at, at + @last_shift))
 
-  has_tried_all = search_index(edit best, edit @index, update, at)
-  if not has_tried_all { search_nearby(edit best, update, at) }
+  has_tried_all = search_index(edit best, edit @by_short_key, update, at)
+  if has_tried_all { return best }
+
+  if not is_long_enough(best) { _ = search_index(edit best, edit @by_long_key, update, at) }
+  search_nearby(edit best, update, at)
   best
 }
 
 // Returns whether it has tried every candidate that the index has.
-fn search_index(edit best: Match?, edit index: Index, update: Update, at: Size) -> Bool {
+fn search_index<key_size>(
+  edit best: Match?,
+  edit index: Index<key_size>,
+  update: Update,
+  at: Size,
+) -> Bool {
   require at < update.new_image.size
 
   claim if is_sound_at(old best, update, at) { is_sound_at(best, update, at) }
 
-  (window_start, window_end) = window_at(update, at, update.window)
+  (window_start, window_end) = window_at(update, at, index.window)
   index.slide_to(window_start, window_end)
   var candidate = index.last_like(update.new_image[at..])
   for _ in 0..max_candidates {
@@ -105,7 +123,7 @@ fn search_nearby(edit best: Match?, update: Update, at: Size) {
   claim if is_sound_at(old best, update, at) { is_sound_at(best, update, at) }
 
   (start, end) = window_at(update, at, min(update.window, nearby_window))
-  var source = start, longest = best?.length else index.key_size - 1
+  var source = start, longest = best?.length else short_key - 1
   while source < end {
     longer = update.new_image.slice(at, at + longest + 1) else break
     unsearched = update.old_image[source..].first_items(end - source + longest)

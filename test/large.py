@@ -84,6 +84,16 @@ assert check(old, new, 2048) > 0.999 * len(new)
 size = 2 << 20
 assert check(b"\xff" * (5 * size // 4), b"\xff\xff\xff\xff\x01" * (size // 4), 4096) == size // 4
 
+# A table of flags inside other code, with 12 bytes added in each of 20 places.
+flags = b"".join(struct.pack("<I", rng.getrandbits(1)) for _ in range(1 << 20))
+step = len(flags) // 20 + 1
+edited = b"".join(rng.randbytes(12) + flags[at : at + step] for at in range(0, len(flags), step))
+sizes = []
+for window in [1024, 4096, 16384, 65536]:
+    check(old[:5000] + flags + old[-5000:], old[:5000] + edited + old[-5000:], window)
+    sizes.append(Path("patch").stat().st_size)
+assert max(sizes) <= 2 * sizes[0] < 1000
+
 # Two blocks that swap ends of a 128 MiB image take five-byte shifts, and what's between them a
 # five-byte length. So the patch is the header, and one chunk with copies of 7, 6 and 7 bytes.
 # This takes about 3 GB, most of it for the index.
