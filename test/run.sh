@@ -1,6 +1,6 @@
 #!/bin/sh
-# Runs the built program, $PROGRAM, in an empty folder, on README.md's example and on files that it
-# has to refuse.
+# Runs the built program, $PROGRAM, in an empty folder, on README.md's example, on files that it
+# has to refuse, and on a large one.
 set -eu
 
 seq 1 20000 > old.bin
@@ -56,3 +56,9 @@ truncate -s 4294967296 huge
 refused 1 'too large' huge new.bin update.patch
 refused 1 'too large' old.bin huge update.patch
 test "$(wc -c < update.patch)" -eq 116
+
+# From 512 MiB on, SHA-256 needs a second word for an image's size in bits. The run succeeds only if
+# the applier gets the header's digest, which starts at byte 16 of the file.
+truncate -s 536870913 large
+"$PROGRAM" large old.bin --window 4096 --out large.patch > report
+test "$(od -An -tx1 -j16 -N32 large.patch | tr -d ' \n')  large" = "$(sha256sum large)"
