@@ -12,7 +12,8 @@ pub type Index<key_size> {
 }
 
 pub fn Index.new<key_size>(old_image: [u8], window: Size) -> Index<key_size> {
-  ring_size = 1 << min(window, old_image.size).bit_width()
+  // The least power of two that holds the window. Filling an index mostly waits for memory.
+  ring_size = 1 << max(min(window, old_image.size) - 1, 0).bit_width()
   Index {
     old_image,
     window,
