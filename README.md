@@ -41,8 +41,8 @@ A copy writes old byte `p + shift` at each position `p`. It needs `-window <= 2 
 ## How small a patch is
 The search is greedy, so a patch may not be the smallest possible.
 
-- It always looks through all that a window of 1024 would reach, which is 512 bytes back and 511 ahead. So if nothing has moved further than that, the patch for a repetitive image, such as a table of flags or a two-color picture, is at most twice as large at any window up to 65536 as at 1024.
-- Further away, it tries the 128 places furthest ahead that begin with the same 4 bytes. If there are more, it also tries 128 that begin with the same 64, within 32 KiB. That finds a random table of flags wherever it has moved in a window of up to 65536.
+- In any window of 1024 or more, it looks through all of the 512 bytes back and 511 ahead. So if nothing has moved further than that, the patch for a repetitive image, such as a table of flags or a two-color picture, is at most twice as large at any window up to 65536 as at 1024.
+- Further away, it tries the 128 places furthest ahead that begin with the same 4 bytes. If there are more, it also tries 128 that begin with the same 64, within 32 KiB. That finds a table of random flags, of up to four bytes each, wherever it has moved in a window of up to 65536.
 - So it can miss a longer move where even 64 bytes look alike, as in long runs of one value, or where it already has a match of 512 bytes. There, and in a window of over 65536, a larger window can still give a larger patch.
 
 ## What's proved
