@@ -135,10 +135,19 @@ fn expect_told_apart(meant: [u8], other: [u8], new_image: [u8]) {
     var wrong_device = Session.open(device, other)
     expect wrong_device.feed(patch[..88]) fails :wrong_old_image
 
-    var right_device = Session.open(device, meant)
-    for chunk in [patch[..88], patch[88..]] { _ = right_device.feed(chunk) }
+    var right_device = Session.open(device, meant), at = 0
+    for size in model.apply_patch(meant, 64, patch).chunk_sizes {
+      _ = right_device.feed(patch[at..at + size])
+      at += size
+    }
+
     expect right_device.finish() == new_image
   })
+}
+
+test "builds are told apart if the operations need more than one chunk" with scenarios {
+  var rng = random.new(1)
+  expect_told_apart(rng.bytes(65527), rng.bytes(65527), rng.bytes(65527))
 }
 
 fn with_own_checksum(text: Str) -> List<u8> { text.bytes + crc.crc32(0, text).le_bytes() }
