@@ -1,17 +1,19 @@
 # Notes
 
 ## Open questions
-None.
+- Is a block that's added "out of order" if the old image has the same bytes somewhere else, as with a second copy of a function? We take it that it is. A window that reaches everything copies it from there, and passes don't, so it doesn't count toward the limit of 10% plus 500 bytes a pass.
 
 ## Rules that must always hold
-1. A copy never reads outside the old image, or outside the window around the byte that's being written.
+1. A copy never reads outside the image that its pass starts from, or outside the window around the byte that's being written.
 2. An operation that's encoded and then decoded is the same operation.
-3. No chunk is larger than the chunk size. Each, the header's too, reaches the patch file only after the applier has taken it, and the applier's output so far matches the new image.
+3. No chunk is larger than the chunk size. Each, the opening chunk and the headers' too, reaches the patch file only after the applier has taken it, and the applier's output so far in that pass matches the image that the pass is to write.
 4. Applying the whole patch to the old image gives exactly the new image.
 5. A run that fails never leaves part of a patch in the patch file, and no run changes either image.
 6. A device writes nothing for a patch that isn't meant for it, whatever checksums its image has inside it, or for a chunk that's damaged or out of order.
-7. A device never passes an image other than the new one.
+7. A device never passes an image other than the new one, such as one from between passes.
 8. Unless the flash fails, a chunk that's refused changes nothing and may be sent again, in the header too.
+9. A device writes nothing unless it has room for every pass, and no pass writes beyond the larger of the old and new images.
+10. A patch has no more passes than `--passes` allows, and has several only if it's then smaller than with one. With one, it's the patch that's made without the option.
 
 ## Other rules
 - The format and the applier are ours to define. No other applier has to read a patch.
@@ -21,5 +23,7 @@ None.
 - The patch size that's reported is the file's, with its header and checksums.
 - A device refuses a patch at its header if it has less window, chunk or flash space than the patch names. It may have more. Where the header has several chunks, the refusal may come as late as the last.
 - A header that's cut in any other way than README.md gives, or names a chunk size below 32, is refused as a bad header.
-- If the new image is shorter than the old one, the flash after its end is left as it was.
+- If the new image is shorter than the old one, a patch of one pass leaves the flash after its end as it was. Several passes may change it, as far as the old image's end.
+- The firmware is told once when each pass has ended, the last or only one too. If its driver then fails, that's a failure of the flash.
+- An opening chunk that isn't the first chunk, or whose payload doesn't have 9 bytes, is a bad header. A pass after the last is refused as a bad operation.
 - The checksums and digests catch accidents, and not forgery. A patch isn't signed.
