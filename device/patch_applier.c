@@ -1,5 +1,6 @@
 /* The window is a ring. It holds the old image from window_size / 2 bytes behind the write position
- * up to the rest of its size ahead, and old byte i is in slot i % window_size. */
+ * up to the rest of its size ahead, and old byte i is in slot i % window_size. Each pass has its own
+ * old and new image. */
 #include "patch_applier.h"
 
 #define SIZE_BYTES 2
@@ -15,6 +16,12 @@
 #define OLD_DIGEST_AT 14
 #define NEW_SIZE_AT 46
 #define NEW_DIGEST_AT 50
+
+/* The same for the chunk that opens a patch of several passes. */
+#define PASS_COUNT_AT 4
+#define MAX_IMAGE_SIZE_AT 5
+#define OPENING_BYTES 9
+#define MAX_PASSES 32
 
 typedef struct {
   const uint8_t *next, *end;
@@ -150,23 +157,53 @@ static patch_status check_flash(patch_applier *applier, uint32_t size, const uin
 
 static int has_header(const patch_applier *applier) { return applier->header_size == PATCH_HEADER_BYTES; }
 
+/* Says whether these four bytes are "WBP" and then this letter. */
+static int names_format(const uint8_t *bytes, uint8_t letter) {
+  return bytes[0] == 'W' && bytes[1] == 'B' && bytes[2] == 'P' && bytes[3] == letter;
+}
+
+/* Only a patch's first chunk can be an opening one. */
+static int is_opening(const patch_applier *applier, reader payload) {
+  return applier->pass_count == 1 && applier->header_size == 0 &&
+         payload.end - payload.next == OPENING_BYTES && names_format(payload.next, 'M');
+}
+
+static patch_status take_opening(patch_applier *applier, const uint8_t *opening) {
+  uint8_t pass_count = opening[PASS_COUNT_AT];
+  uint32_t max_image_size = le32(opening + MAX_IMAGE_SIZE_AT);
+
+  if (pass_count < 2 || pass_count > MAX_PASSES) return PATCH_BAD_HEADER;
+  if (max_image_size > applier->device.flash_size) return PATCH_DEVICE_TOO_SMALL;
+  applier->pass_count = pass_count;
+  applier->max_image_size = max_image_size;
+  return PATCH_OK;
+}
+
 /* Checks that a whole header is meant for this device, and only then fills the window. */
-static patch_status start_update(patch_applier *applier, const uint8_t *header) {
+static patch_status start_pass(patch_applier *applier, const uint8_t *header) {
   const patch_device *device = &applier->device;
+  uint16_t chunk_size = (uint16_t)le16(header + CHUNK_SIZE_AT);
   uint32_t window_size = le32(header + WINDOW_AT);
   uint32_t old_size = le32(header + OLD_SIZE_AT), new_size = le32(header + NEW_SIZE_AT);
   uint32_t offset;
   patch_status status;
 
   if (window_size == 0) return PATCH_BAD_HEADER;
-  if (le16(header + CHUNK_SIZE_AT) > device->chunk_size || window_size > device->window_size ||
-      new_size > device->flash_size) {
+
+  /* No pass may need more than the device was found to have before it wrote anything. */
+  if (old_size > applier->max_image_size || new_size > applier->max_image_size) return PATCH_BAD_HEADER;
+  if (applier->passes_ended > 0 && (window_size != applier->window_size || chunk_size != applier->chunk_size)) {
+    return PATCH_BAD_HEADER;
+  }
+
+  if (chunk_size > device->chunk_size || window_size > device->window_size || new_size > device->flash_size) {
     return PATCH_DEVICE_TOO_SMALL;
   }
   if (old_size > device->flash_size) return PATCH_WRONG_OLD_IMAGE;
   status = check_flash(applier, old_size, header + OLD_DIGEST_AT, PATCH_WRONG_OLD_IMAGE);
   if (status != PATCH_OK) return status;
 
+  applier->chunk_size = chunk_size;
   applier->window_size = window_size;
   applier->old_size = old_size;
   applier->new_size = new_size;
@@ -185,7 +222,7 @@ static patch_status take_header(patch_applier *applier, reader payload) {
 
   if (size < WINDOW_AT || size > PATCH_HEADER_BYTES) return PATCH_BAD_HEADER;
   for (i = 0; i < size; i++) header[i] = i < applier->header_size ? applier->header[i] : *payload.next++;
-  if (header[0] != 'W' || header[1] != 'B' || header[2] != 'P' || header[3] != '2') return PATCH_BAD_HEADER;
+  if (!names_format(header, '2')) return PATCH_BAD_HEADER;
 
   /* Each of the header's chunks is full, but for the last. */
   full_size = le16(header + CHUNK_SIZE_AT);
@@ -193,7 +230,7 @@ static patch_status take_header(patch_applier *applier, reader payload) {
   if (size < PATCH_HEADER_BYTES && chunk_size < full_size) return PATCH_BAD_HEADER;
 
   if (size == PATCH_HEADER_BYTES) {
-    patch_status status = start_update(applier, header);
+    patch_status status = start_pass(applier, header);
     if (status != PATCH_OK) return status;
   }
   for (i = applier->header_size; i < size; i++) applier->header[i] = header[i];
@@ -278,9 +315,28 @@ static patch_status take_operations(patch_applier *applier, reader payload) {
   return status;
 }
 
+/* Tells the firmware, once, if the pass has written all of its image. The last pass keeps its
+ * header, for patch_finish. Any chunk after it is read as operations, which have no room. */
+static patch_status end_pass_if_whole(patch_applier *applier) {
+  const patch_device *device = &applier->device;
+  if (applier->passes_ended == applier->pass_count) return PATCH_OK;
+  if (!has_header(applier) || applier->position != applier->new_size) return PATCH_OK;
+
+  if (device->end_pass && device->end_pass(device->context) != 0) {
+    applier->has_flash_failed = 1;
+    return PATCH_FLASH_FAILED;
+  }
+  applier->passes_ended++;
+  if (applier->passes_ended < applier->pass_count) applier->header_size = applier->position = 0;
+  return PATCH_OK;
+}
+
 void patch_init(patch_applier *applier, const patch_device *device) {
   applier->device = *device;
   applier->has_flash_failed = 0;
+  applier->pass_count = 1;
+  applier->passes_ended = 0;
+  applier->max_image_size = UINT32_C(0xffffffff);
   applier->header_size = applier->chunk_checksum = applier->position = 0;
 }
 
@@ -300,13 +356,15 @@ patch_status patch_feed(patch_applier *applier, const uint8_t *chunk, size_t siz
   for (byte = chunk; byte < payload.end; byte++) checksum = add_to_checksum(checksum, *byte);
   if (checksum != le32(payload.end)) return PATCH_DAMAGED_CHUNK;
 
-  status = has_header(applier) ? take_operations(applier, payload) : take_header(applier, payload);
-  if (status == PATCH_OK) applier->chunk_checksum = checksum;
-  return status;
+  if (is_opening(applier, payload)) status = take_opening(applier, payload.next);
+  else status = has_header(applier) ? take_operations(applier, payload) : take_header(applier, payload);
+  if (status != PATCH_OK) return status;
+  applier->chunk_checksum = checksum;
+  return end_pass_if_whole(applier);
 }
 
 patch_status patch_finish(patch_applier *applier) {
   if (applier->has_flash_failed) return PATCH_FLASH_FAILED;
-  if (!has_header(applier) || applier->position != applier->new_size) return PATCH_INCOMPLETE;
+  if (applier->passes_ended < applier->pass_count) return PATCH_INCOMPLETE;
   return check_flash(applier, applier->new_size, applier->header + NEW_DIGEST_AT, PATCH_WRONG_NEW_IMAGE);
 }

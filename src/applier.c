@@ -10,7 +10,10 @@
 struct Session {
   patch_applier applier;
   uint8_t *window, *flash;
-  uint32_t flash_size, written;
+  uint32_t flash_size;
+  uint32_t written;     // by this pass
+  uint32_t image_size;  // what the last whole pass wrote
+  int passes_ended;
 };
 
 static int read_flash(void *context, uint32_t offset, uint8_t *byte) {
@@ -20,11 +23,19 @@ static int read_flash(void *context, uint32_t offset, uint8_t *byte) {
   return 0;
 }
 
-// Writes have to come in order, so that no chunk can change output that has already been checked.
+// A pass's writes have to come in order, so that none can change output that has already been checked.
 static int write_flash(void *context, uint32_t offset, uint8_t byte) {
   Session *self = context;
   if (offset >= self->flash_size || offset != self->written) return -1;
   self->flash[self->written++] = byte;
+  return 0;
+}
+
+static int end_pass(void *context) {
+  Session *self = context;
+  self->image_size = self->written;
+  self->written = 0;
+  self->passes_ended++;
   return 0;
 }
 
@@ -74,20 +85,23 @@ static Session *applier_Session_open(Device device, Bytes old_image) {
     .window = self->window,
     .window_size = device.window_size,
     .chunk_size = device.chunk_size,
+    .end_pass = end_pass,
   });
   return self;
 }
 
 static StetOutcome applier_Session_feed(Session *self, Bytes chunk, StetOutcome ok(Bytes result)) {
   uint32_t start = self->written;
+  int passes_ended = self->passes_ended;
   patch_status status = patch_feed(&self->applier, chunk.data, chunk.size);
   if (status != PATCH_OK) return fail_with_Refusal(refusal_for(status));
-  return ok((Bytes){self->flash + start, self->written - start});
+  uint32_t end = self->passes_ended > passes_ended ? self->image_size : self->written;
+  return ok((Bytes){self->flash + start, end - start});
 }
 
 static StetOutcome applier_Session_finish(Session *self, StetOutcome ok(Bytes result)) {
   patch_status status = patch_finish(&self->applier);
-  Bytes image = stet_bytes(self->flash, self->written);
+  Bytes image = stet_bytes(self->flash, self->image_size);
   applier_free_Session(self);
   return status == PATCH_OK ? ok(image) : fail_with_Refusal(refusal_for(status));
 }

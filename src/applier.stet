@@ -25,7 +25,7 @@ pub port Applier {
   Session.open(device: Device, old_image: [u8]) -> Session
     require old_image.size <= device.flash_size
 
-  // Returns the bytes that the chunk wrote, which follow those of the chunk before.
+  // Returns the bytes that the chunk wrote, which follow those of the chunk before in its pass.
   Session.feed(edit self, chunk: [u8]) -> List<u8> fails Refusal
 
   // Returns all of the new image, as it's found in the flash.

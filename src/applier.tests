@@ -204,3 +204,141 @@ test "a device doesn't pass any other image that has the new one's CRC-32" (
   for piece in other.chunks(50) { _ = link.send([:insert(piece)]) }
   expect (take link.session).finish() fails :wrong_new_image
 }
+
+fn opening(pass_count: u8, max_image_size: u32) -> List<u8> {
+  concat(["WBPM", [pass_count], max_image_size.le_bytes()])
+}
+
+fn pass_between(old_image: Str, new_image: Str) -> Update {
+  Update { old_image: old_image.bytes, new_image: new_image.bytes, window: 4 }
+}
+
+fn Link.start_pass(edit self, pass: Update, chunk_size: framing.ChunkSize = 64) {
+  for piece in framing.header(pass, chunk_size).chunks(chunk_size - 6) {
+    output = @send_payload(piece)
+    expect output == []
+  }
+}
+
+// Returns a device that has taken the first of its passes, and holds "bcdefgh".
+fn after_first_pass(pass_count: u8) -> Link {
+  var link = Link.new()
+  expect link.send_payload(opening(pass_count, 8)) == []
+  link.start_pass(update_to("bcdefgh"))
+  expect link.send([:copy_old(7, 1)]) == "bcdefgh".bytes
+  link
+}
+
+const second_pass = pass_between("bcdefgh", "cdefgh")
+
+fn Link.finish_second_pass(edit self) {
+  @start_pass(second_pass)
+  expect @send([:copy_old(6, 1)]) == "cdefgh".bytes
+}
+
+test "each pass copies from the image that the one before wrote" {
+  var link = after_first_pass(3)
+  link.finish_second_pass()
+  link.start_pass(pass_between("cdefgh", "XYcdefgh"))
+  expect link.send([:insert("XY".bytes)]) == "XY".bytes
+  expect link.send([:copy_old(6, -2)]) == "cdefgh".bytes
+  expect (take link.session).finish() == "XYcdefgh".bytes
+}
+
+test "a later pass can't copy from outside the window, or what's left of an earlier image" {
+  var link = after_first_pass(2)
+  link.start_pass(pass_between("bcdefgh", "12345678"))
+  expect link.send([each(Op.copy_old(1, 2), Op.copy_old(8, 0))]) fails :outside_window
+}
+
+test "a device makes from 2 to 32 passes, even if their images are empty" {
+  for count in 2..=32 {
+    var link = Link.new("")
+    _ = link.send_payload(opening(u8(count), 0))
+    for _ in 0..count { link.start_pass(pass_between("", "")) }
+    expect (take link.session).finish() == []
+  }
+}
+
+test "an opening chunk that's refused changes nothing" {
+  var link = Link.new()
+  for count in [0, 1, 33, 255] {
+    expect link.send_payload(opening(u8(count), 8)) fails :bad_header
+  }
+
+  expect link.send_payload(opening(2, 8)[..8]) fails :bad_header
+  expect link.send_payload(opening(2, 8) + [0]) fails :bad_header
+  expect link.send_payload(opening(2, 17)) fails :device_too_small
+
+  link.start_pass(update_to("abc"))
+  _ = link.send([:copy_old(3, 0)])
+  expect (take link.session).finish() == "abc".bytes
+}
+
+test "only the first chunk can be an opening one" {
+  var opened = Link.new(), in_header = Link.new(), between_passes = after_first_pass(2)
+  _ = opened.send_payload(opening(2, 16))
+  _ = in_header.send_payload(framing.header(update_to("x"), 64)[..58])
+  expect opened.send_payload(opening(2, 8)) fails :bad_header
+  expect in_header.send_payload(opening(2, 8)) fails :bad_header
+  expect between_passes.send_payload(opening(2, 8)) fails :bad_header
+}
+
+test "a first pass can't name a larger image than the opening chunk does" {
+  (max_image_size, new_size) = each((7, 1), (8, 9), (16, 17))
+  var link = Link.new()
+  _ = link.send_payload(opening(2, u32(max_image_size)))
+  expect link.start_pass(update_to("x".repeat(new_size))) fails :bad_header
+}
+
+test "a later pass can't name a larger image, or another window or chunk size" {
+  (pass, chunk_size) = each(
+    (pass_between("bcdefgh", "123456789"), 64),
+    (pass_between("123456789", "x"), 64),
+    (Update { ..second_pass, window: 3 }, 64),
+    (Update { ..second_pass, window: 5 }, 64),
+    (second_pass, 63),
+  )
+
+  var link = after_first_pass(2)
+  expect link.start_pass(pass, chunk_size) fails :bad_header
+  expect (take link.session).finish() fails :incomplete
+}
+
+test "a later pass is refused unless the flash holds the image that it starts from" {
+  var link = after_first_pass(2)
+  expect link.start_pass(update_to("x")) fails :wrong_old_image
+}
+
+test "a chunk that's refused between passes changes nothing" {
+  var link = after_first_pass(2)
+  expect link.send([:copy_old(6, 1)]) fails :bad_header
+  expect link.send_payload([]) fails :bad_header
+  link.finish_second_pass()
+  expect (take link.session).finish() == "cdefgh".bytes
+}
+
+test "an update is incomplete until its last pass is whole" {
+  var opened = Link.new()
+  _ = opened.send_payload(opening(2, 8))
+  expect (take opened.session).finish() fails :incomplete
+  expect after_first_pass(2).session.finish() fails :incomplete
+
+  var in_last_pass = after_first_pass(2)
+  in_last_pass.start_pass(second_pass)
+  _ = in_last_pass.send([:copy_old(5, 1)])
+  expect (take in_last_pass.session).finish() fails :incomplete
+
+  var one_short = after_first_pass(3)
+  one_short.finish_second_pass()
+  expect (take one_short.session).finish() fails :incomplete
+}
+
+test "a pass after the last is refused, and the update stays whole" {
+  var link = after_first_pass(2)
+  link.finish_second_pass()
+  expect link.start_pass(pass_between("cdefgh", "")) fails :bad_operation
+  expect link.send_payload(opening(2, 8)) fails :bad_operation
+  expect link.send_payload([]) == []
+  expect (take link.session).finish() == "cdefgh".bytes
+}

@@ -1,6 +1,6 @@
 // The chunks that a device receives. Each is the size of its payload in 16 bits, the payload, and
-// a CRC-32. The first payloads hold a header, and the others whole operations. Numbers are
-// little-endian.
+// a CRC-32. A pass's first payloads hold a header, and the others whole operations. If there are
+// several passes, an opening chunk comes before them. Numbers are little-endian.
 import crc
 import sha256
 import ./format
@@ -11,6 +11,16 @@ pub const overhead = 6
 
 // The most bytes that a chunk may have.
 pub type ChunkSize = Int where 32 <= it <= 0xffff
+
+pub type PassCount = Int where 1 <= it <= 32
+
+// Tells a device how many passes follow, and how much flash they need.
+pub fn opening(update: Update, pass_count: PassCount) -> List<u8> {
+  var out = copy "WBPM".bytes
+  out.push(u8(pass_count))
+  out.put_le32(u32(max(update.old_image.size, update.new_image.size)))
+  out
+}
 
 // Tells a device all that it needs to refuse a patch before it has overwritten anything.
 pub fn header(update: Update, chunk_size: ChunkSize) -> List<u8> {

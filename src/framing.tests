@@ -9,6 +9,13 @@ test "a header, worked by hand" {
     == "57425032" + "0002" + "00100000" + "03000000" + old_digest + "00000000" + new_digest
 }
 
+test "an opening chunk's payload, worked by hand" {
+  (old_size, new_size) = each((0x102, 3), (3, 0x102))
+  old_image = List.filled(old_size, u8(0))
+  update = Update { old_image, new_image: List.filled(new_size, u8(0)), window: 4096 }
+  expect codec.hex(opening(update, 32)) == "5742504d" + "20" + "02010000"
+}
+
 // The checksums come from zlib.
 test "a chunk's checksum carries on from the one before" {
   var framer = Framer.new()

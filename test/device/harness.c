@@ -63,7 +63,7 @@ static patch_status run_update(long failing_access, size_t spoiled_at, uint8_t s
   memcpy(flash.bytes.data, old_image.data, old_image.size);
   patch_device device = {
     read_flash, write_flash, &flash, (uint32_t)flash_size,
-    malloc(window_size + spare), window_size + spare, (uint16_t)(64 + spare),
+    malloc(window_size + spare), window_size + spare, (uint16_t)(64 + spare), NULL,
   };
   patch_applier applier = {0};
   patch_init(&applier, &device);
