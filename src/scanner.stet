@@ -1,0 +1,92 @@
+// Finds parts of the new image in the old one, however far outside the window they are. Its answers
+// are only hints.
+import ./matcher { Match }
+import ./update { Update, Window }
+
+// How many places that begin alike are tried on each side of the expected one.
+const max_neighbors = 4
+
+const hash_base = 0x9e37_79b9_7f4a_7c15
+
+// The shifts that some number of passes can add up to.
+pub data Reach { behind: Size, ahead: Size }
+
+pub fn Reach.of(window: Window, pass_count: Size) -> Reach {
+  Reach { behind: pass_count * (window / 2), ahead: pass_count * ((window - 1) / 2) }
+}
+
+pub fn Reach.has(self, shift: Int) -> Bool { -@behind <= shift <= @ahead }
+
+// Returns matches of at least `key_size` bytes, in the new image's order and with no overlap there.
+pub fn scan(update: Update, reach: Reach, key_size: Size) -> List<Match> {
+  require key_size > 0
+
+  places = Places.new(update.old_image, key_size)
+  var matches = List<Match>(), matched_to = 0, shift = 0
+  for_each_key(update.new_image, key_size, (at, hash) => {
+    if at < matched_to { return }
+
+    // The old image usually carries on near where it left off.
+    expected = at + shift
+    var longest = 0, best = expected
+    for source in places.around(hash, expected) {
+      if not reach.has(source - at) { continue }
+      length = update.new_image[at..].common_prefix(update.old_image[source..]).size
+      is_nearer = (source - expected).abs() < (best - expected).abs()
+      if length > longest or (length == longest and is_nearer) {
+        (longest, best) = (length, source)
+      }
+    }
+
+    if longest >= key_size {
+      shift = best - at
+      matches.push(Match { at, length: longest, shift })
+      matched_to = at + longest
+    }
+  })
+
+  matches
+}
+
+// Passes on each position that has `key_size` bytes from it on, with a rolling hash of those bytes.
+fn for_each_key(image: [u8], key_size: Size, visit: fn(Size, u64)) {
+  var first_weight = u64(1), hash = u64(0)
+  for _ in 0..key_size { first_weight = first_weight *% hash_base }
+  for end, byte in image {
+    hash = (hash +% u64(byte)) *% hash_base
+    at = Size.of(end + 1 - key_size) else continue
+    visit(at, hash)
+    hash = hash -% u64(image[at]) *% first_weight
+  }
+}
+
+// `sources` has the old image's positions, in buckets by their keys' hashes, and in order within a
+// bucket. `ends` has where each bucket ends in that list.
+type Places { bucket_bits: Size, ends: List<u32>, sources: List<u32> }
+
+fn Places.new(image: [u8], key_size: Size) -> Places {
+  bucket_bits = max((image.size / 2).bit_width(), 1)
+  var ends = List.filled(1 << bucket_bits, u32(0)), total = u32(0)
+  for_each_key(image, key_size, (_, hash) => ends[bucket_of(hash, bucket_bits)] += 1)
+
+  // Each bucket starts out empty, with room after it for as many as were counted.
+  for edit end in ends { total += replace(edit end, total) }
+  var sources = List.filled(total, u32(0))
+  for_each_key(image, key_size, (at, hash) => {
+    edit end = ends[bucket_of(hash, bucket_bits)]
+    sources[end] = u32(at)
+    end += 1
+  })
+
+  Places { bucket_bits, ends, sources }
+}
+
+fn bucket_of(hash: u64, bits: Size) -> Size { Int(hash >> (64 - bits)) }
+
+// Returns the few positions around `expected` whose keys may have this hash.
+fn Places.around(self, hash: u64, expected: Int) -> [u32] {
+  bucket = bucket_of(hash, @bucket_bits)
+  alike = @sources[if bucket == 0 { 0 } else { @ends[bucket - 1] }..@ends[bucket]]
+  middle = alike.partition_point(source => source < expected)
+  alike[max(middle - max_neighbors, 0)..min(middle + max_neighbors, alike.size)]
+}
