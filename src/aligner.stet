@@ -1,0 +1,101 @@
+// Lines the new image up with the old one. Passes can only slide code along, so this looks for the
+// most that the images share in the same order. Its answers are only hints.
+import ./scanner { Reach }
+import ./update { Update }
+
+// Short keys find code whose addresses have changed. In padding and tables they match almost
+// anywhere, and it takes long ones to tell the places apart.
+const key_sizes = [8, 32, 128, 512, 2048, 8192, 32768]
+
+// The new image is lined up in cells of this size, each by its first byte.
+const cell_size = 8
+
+// The new image's bytes from `at` on come from the old image's from `at + shift` on. Some of them
+// may have changed, and about `matched` haven't.
+pub data Piece { at: Size, length: Size, shift: Int, matched: Size }
+
+pub fn Piece.end(self) -> Int { @at + @length }
+
+// The pieces are in order in both images, and don't overlap in either.
+pub fn align(update: Update, reach: Reach) -> List<Piece> {
+  var pieces = List<Piece>()
+  for link in longest_chain(update, reach) {
+    at = Int(link.at)
+    if edit pieces.last() is some(last) and last.shift == link.source - at {
+      last.length = at + 1 - last.at
+      last.matched += cell_size
+    } else {
+      pieces.push(Piece { at, length: 1, shift: link.source - at, matched: cell_size })
+    }
+  }
+
+  widen(edit pieces, update)
+  pieces
+}
+
+// A cell, where it may come from, and the link before it in its chain.
+data Link { at: u32, source: u32, previous: u32? }
+
+// The last link of a chain, and that link's source.
+data Tip { link: u32, source: u32 }
+
+// Returns as many cells as can have sources that are in order. This is patience sorting: `tips[n]`
+// ends the chain of n + 1 links that has used up the least of the old image.
+fn longest_chain(update: Update, reach: Reach) -> List<Link> {
+  scans = key_sizes.map(key_size => scanner.scan(update, reach, key_size))
+  var links = List<Link>(), tips = List<Tip>()
+  for at in 0..update.new_image.size by cell_size {
+    sources = scans.filter_map(matches => {
+      found = try matches.get(matches.partition_point(it => it.at + it.length <= at))
+      if found.at <= at { u32(at + found.shift) } else { none }
+    })
+
+    // The last source goes first, so that no chain gets the same cell twice.
+    for source in reverse sources.sorted() {
+      size = tips.partition_point(tip => Int(tip.source) + cell_size <= source)
+      tip = Tip { link: u32(links.size), source }
+      if size == tips.size {
+        tips.push(tip)
+      } else if source < tips[size].source {
+        tips[size] = tip
+      } else {
+        continue
+      }
+
+      links.push(Link { at: u32(at), source, previous: tips.get(size - 1)?.link })
+    }
+  }
+
+  var chain = List<Link>(), next = tips.last()?.link
+  while next is some(link) {
+    chain.push(links[link])
+    next = links[link].previous
+  }
+
+  chain.reverse()
+  chain
+}
+
+// Gives the pieces the bytes on each side of them that still match, so that what's left between two
+// of them is just what was added or removed.
+fn widen(edit pieces: [Piece], update: Update) {
+  for number in 0..=pieces.size {
+    (before, after) = (pieces.get(number - 1), pieces.get(number))
+    var added = update.new_image[(before?.end() else 0)..(after?.at else update.new_image.size)]
+    old_start = before.map(it => it.end() + it.shift) else 0
+    old_end = after.map(it => it.at + it.shift) else update.old_image.size
+    var removed = update.old_image[old_start..old_end]
+
+    if number > 0 {
+      size = added.common_prefix(removed).size
+      pieces[number - 1].length += size
+      (added, removed) = (added[size..], removed[size..])
+    }
+
+    if number < pieces.size {
+      size = added.common_suffix(removed).size
+      pieces[number].at -= size
+      pieces[number].length += size
+    }
+  }
+}

@@ -1,0 +1,63 @@
+import random
+import ./model { Images }
+import ./tables { Table }
+
+fn noise(size: Size, seed: u64 = 1) -> List<u8> {
+  var rng = random.new(seed)
+  rng.bytes(size)
+}
+
+// Returns where each piece is, its length and its shift.
+fn pieces_of(old_image: [u8], new_image: [u8]) -> List<(Int, Int, Int)> {
+  align(Update { old_image, new_image, window: 4096 }, Reach.of(4096, 32))
+    .map(piece => (piece.at, piece.length, piece.shift))
+}
+
+test "images with nothing in common have no pieces" {
+  expect pieces_of(noise(each(0, 1000)), noise(each(0, 1000), seed: 2)) == []
+}
+
+test "the pieces end just where bytes were added or removed" {
+  image = noise(20_000)
+  expect pieces_of(image, concat([
+    image[..1001],
+    noise(5003, seed: 2),
+    image[1001..9005],
+    image[19_003..],
+  ])) == [(0, 1001, 0), (6004, 8004, -5003), (14_008, 997, 4995)]
+}
+
+test "code with an address changed every few bytes is one piece" {
+  image = noise(20_000)
+  var moved = copy image[5000..]
+  for at in 9..moved.size - 9 by 10 { moved[at] ^= 1 }
+  expect pieces_of(image, moved) == [(0, 15_000, 5000)]
+}
+
+test "of two parts that changed places, the larger is kept" {
+  (small, large) = (noise(3000), noise(4000, seed: 2))
+  expect pieces_of(small + large, large + small) == [(0, 4000, 3000)]
+  expect pieces_of(large + small, small + large) == [(3000, 4000, -3000)]
+}
+
+test "new padding that's like the padding at the end doesn't hide the code between them" {
+  (code, padding) = (noise(9000), List.filled(8000, u8(0xff)))
+  expect pieces_of(code + padding, padding + code) == [(8000, 9000, -8000)]
+}
+
+test "any table that has moved far is one piece" (pattern: Table) {
+  image = concat([noise(100), pattern.image(40_000), noise(100, seed: 2)])
+  expect pieces_of(image, List.filled(6000, u8(7)) + image) == [(6000, image.size, -6000)]
+}
+
+test "the pieces are in reach, and in order in both images" (images: Images, passes: u8) {
+  job = Update { old_image: images.old_image(), new_image: images.new_image(), window: 16 }
+  reach = Reach.of(16, passes)
+  var old_end = 0, new_end = 0
+  for piece in align(job, reach) {
+    expect reach.has(piece.shift) and piece.at >= new_end and piece.at + piece.shift >= old_end
+    (old_end, new_end) = (piece.end() + piece.shift, piece.end())
+  }
+
+  expect old_end <= job.old_image.size and new_end <= job.new_image.size
+}
