@@ -1,0 +1,89 @@
+// Works out the images between passes, one at a time.
+//
+// Between each two pieces is an edit, which slides all that follows it. A pass makes some of those
+// edits, and leaves the others for later. An edit that's made in one pass costs what it would with
+// a window that reaches everything, so it's only split between passes if it has to be.
+import ./aligner { Piece }
+import ./framing { PassCount }
+import ./scanner { Reach }
+import ./update { Image, Update }
+
+// The pieces that these passes are to bring within reach of their places.
+pub data Plan { pass_count: PassCount = 1, pieces: List<Piece> = [] }
+
+pub type Mover {
+  pub readonly update: read Update,
+  pub readonly image: Image,  // what the flash holds after the passes so far
+  pub readonly passes_left: Size,
+  pieces: List<Piece>,  // with shifts into `image`, and an empty one at each end
+}
+
+pub fn Mover.new(update: Update, plan: Plan) -> Mover {
+  end = update.new_image.size
+  first = Piece { at: 0, length: 0, shift: 0, matched: 0 }
+  last = Piece { at: end, length: 0, shift: update.old_image.size - end, matched: 0 }
+  pieces = [first] + plan.pieces + [last]
+  Mover { update, image: update.old_image, passes_left: plan.pass_count, pieces }
+}
+
+// Returns none once the new image has been written.
+pub fn Mover.next_pass(edit self) -> Update? {
+  if @passes_left == 0 { return none }
+  @passes_left -= 1
+  new_image = if @passes_left == 0 { copy @update.new_image } else { @slide_pieces() }
+  Update { old_image: replace(edit @image, new_image), new_image, window: @update.window }
+}
+
+// Returns the next image. No piece moves away from its place or past it, and that includes the one
+// at the end. So the image's size stays between the old one's and the new one's.
+fn Mover.slide_pieces(edit self) -> List<u8> {
+  now = Reach.of(@update.window, 1)
+  later = Reach.of(@update.window, @passes_left)
+  var next = List<u8>(), read_to = 0, step = 0
+  for number in 1..@pieces.size {
+    piece = @pieces[number]
+    source = piece.at + piece.shift
+    removed = @image[read_to..source]
+    added = @update.new_image[@pieces[number - 1].end()..piece.at]
+
+    whole = step + removed.size - added.size
+    next_step = choose_step(allowed_steps(piece.shift, now, later), step, whole)
+    growth = step - next_step
+    if growth != 0 and next_step == whole {
+      next.extend(added)
+    } else if growth > 0 {
+      // The part that's added stays with the piece before it from now on.
+      next.extend(added[..growth])
+      @pieces[number - 1].length += growth
+      next.extend(removed)
+    } else {
+      next.extend(removed[-growth..])
+    }
+
+    (read_to, step) = (source + piece.length, next_step)
+    next.extend(@image[source..read_to])
+    @pieces[number].shift -= step
+  }
+
+  next
+}
+
+// The lowest and highest part of a shift that this pass may take, so that it's in reach `now` and
+// the rest is in reach `later`. If there's no such part, it takes all that it can.
+fn allowed_steps(shift: Int, now: Reach, later: Reach) -> (Int, Int) {
+  if shift >= 0 {
+    highest = min(shift, now.ahead)
+    ((shift - later.ahead).clamp(0, highest), highest)
+  } else {
+    lowest = max(shift, -now.behind)
+    (lowest, (shift + later.behind).clamp(lowest, 0))
+  }
+}
+
+// A piece's step is `whole` if all of the edit before it is made, and `skipped` if none of it is.
+// Some step from one to the other is always allowed.
+fn choose_step(allowed: (Int, Int), skipped: Int, whole: Int) -> Int {
+  (lowest, highest) = allowed
+  if lowest <= skipped <= highest and not (lowest <= whole <= highest) { return skipped }
+  whole.clamp(lowest, highest)
+}
