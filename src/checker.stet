@@ -1,11 +1,12 @@
 // Tries each chunk on the applier. Nothing is proved about the C, so its output is compared with
-// the new image here, and only a chunk that passes is sealed and can be saved.
+// the image that its pass is to write here, and only a chunk that passes is sealed and can be
+// saved.
 import io
 import ./applier { Device, Refusal, Session }
 import ./framing { ChunkSize }
 import ./update { Update }
 
-// The applier has taken what's inside, and its output then still matched the new image.
+// The applier has taken what's inside, and its output then still matched its pass's image.
 pub sealed Confirmed
 
 pub type ConfirmedChunk = Confirmed<List<u8>>
@@ -27,50 +28,52 @@ pub Rejection is Shown {
   }
 }
 
-// One applier, which stays open for the whole patch. Its output so far is the first `matched` bytes
-// of the new image.
-pub type Checker { session: Session, pub readonly new_image: [u8], pub readonly matched: Size }
-  where matched <= new_image.size
+// One applier, which stays open for the whole patch. Its output so far in this pass is the first
+// `matched` bytes of the pass's image.
+pub type Checker { session: Session, pub readonly matched: Size }
 
 // The device has no more RAM or flash than the patch is meant to need.
 pub fn Checker.open(update: Update, chunk_size: ChunkSize) -> Checker {
-  claim result.new_image == update.new_image and result.matched == 0
+  claim result.matched == 0
 
   device = Device {
-    flash_size: u32(max(update.old_image.size, update.new_image.size)),
+    flash_size: u32(update.larger_size()),
     window_size: u32(update.window),
     chunk_size: u16(chunk_size),
   }
 
-  Checker {
-    session: Session.open(device, update.old_image),
-    new_image: update.new_image,
-    matched: 0,
-  }
+  Checker { session: Session.open(device, update.old_image), matched: 0 }
 }
 
-pub fn Checker.confirm(edit self, chunk: [u8]) -> ConfirmedChunk {
-  claim Session.feed.calls.size == 1
-  claim @new_image == old @new_image
+pub fn Checker.confirm(edit self, chunk: [u8], image: [u8]) -> ConfirmedChunk {
+  require @matched <= image.size
 
-  // What's sealed is what was fed, and it made the applier write the next part of the new image.
+  claim Session.feed.calls.size == 1
+
+  // What's sealed is what was fed, and it made the applier write the next part of the image.
   claim if succeeds { was_last_taken(result) and applier.fed() == chunk }
-  claim if succeeds { applier.output() == @new_image[old @matched..@matched] }
+  claim if succeeds { applier.output() == image[old @matched..@matched] }
 
   written = @session.feed(chunk) catch refusal { fail Rejection.refused(refusal) }
-  if not @new_image[@matched..].starts_with(written) { fail Rejection.wrong_output }
+  if not image[@matched..].starts_with(written) { fail Rejection.wrong_output }
   @matched += written.size
   Confirmed(copy chunk)
 }
 
+// Succeeds only if the applier has written all of the pass's image.
+pub fn Checker.end_pass(edit self, image: [u8]) {
+  if @matched != image.size { fail Rejection.wrong_output }
+  @matched = 0
+}
+
 // Succeeds only if the applier is done, and its flash holds exactly the new image.
-pub fn Checker.finish(take self) {
+pub fn Checker.finish(take self, new_image: [u8]) {
   claim if succeeds {
-    any Session.finish(_) returned image { image == old @new_image }
+    any Session.finish(_) returned image { image == new_image }
   }
 
   image = (take @session).finish() catch refusal { fail Rejection.refused(refusal) }
-  if image != @new_image { fail Rejection.wrong_output }
+  if image != new_image { fail Rejection.wrong_output }
 }
 
 // Writes the chunks that `fill` passes to its argument. The file is replaced only if `fill`

@@ -16,8 +16,8 @@ fn chunks_for(payloads: [List<u8>]) -> List<List<u8>> {
 fn check_and_save(chunks: [List<u8>]) {
   save("patch", write => {
     var checker = Checker.open(small_update, 32)
-    for chunk in chunks { write(checker.confirm(chunk)) }
-    checker.finish()
+    for chunk in chunks { write(checker.confirm(chunk, small_update.new_image)) }
+    checker.finish(small_update.new_image)
   })
 }
 
@@ -53,4 +53,10 @@ test "an applier that writes past the end of the new image is caught" {
 test "an applier that spoils the flash at the end is caught" {
   Session.finish.answer_next(each("abY", "ab", "abX!").bytes)
   expect check_and_save(good_chunks) fails :wrong_output
+}
+
+test "a pass can't end before the applier has written all of its image" {
+  var checker = Checker.open(small_update, 32)
+  for chunk in good_chunks[..5] { _ = checker.confirm(chunk, small_update.new_image) }
+  expect checker.end_pass(small_update.new_image) fails :wrong_output
 }

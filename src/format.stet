@@ -10,11 +10,20 @@ import ./update { Update }
 part proofs/format
 
 pub const header_size = 82
+const opening_size = 9
+
+pub spec data Pass { header: List<u8> = [], operations: List<Op> = [] }
+
+// A pass ends when it has written as many bytes as its header names.
+pub spec fn Pass.is_whole(self) -> Bool {
+  @header.size == header_size and number_at(@header, 46, 4) == @operations.sum(meaning.written_size)
+}
 
 // What a device has found in the chunks so far.
 pub spec data Patch {
-  header: List<u8> = [],
-  operations: List<Op> = [],
+  opening: List<u8> = [],
+  passes: List<Pass> = [],  // the whole ones
+  current: Pass = Pass {},
   chunk_count: Int = 0,
   largest_chunk: Int = 0,
   checksum: u32 = 0,
@@ -22,9 +31,32 @@ pub spec data Patch {
 
 // Whether a device with this window and chunk size takes the patch, and ends with the new image.
 pub spec fn Patch.performs(self, update: Update, chunk_size: Int) -> Bool {
-  is_header(@header, update, chunk_size)
+  @current == Pass {}
+    and (if @passes.size == 1 {
+      @opening == []
+    } else {
+      is_opening(@opening, update, @passes.size)
+    })
     and @largest_chunk <= chunk_size
-    and meaning.applied(update, @operations) == update.new_image
+    and image_after(@passes, update, chunk_size) == update.new_image
+}
+
+// What the flash holds after these passes. It's none if one of them has a wrong header, copies a
+// byte that the device doesn't have, or writes beyond the larger of the update's two images.
+pub spec fn image_after(passes: [Pass], update: Update, chunk_size: Int) -> [u8]? {
+  last = passes.last() else return update.old_image
+  old_image = try image_after(passes[..passes.size - 1], update, chunk_size)
+  new_image = try meaning.applied(old_image, update.window, last.operations)
+  if new_image.size > max(update.old_image.size, update.new_image.size) { return none }
+  if is_header(last.header, old_image, new_image, update.window, chunk_size) {
+    new_image
+  } else {
+    none
+  }
+}
+
+pub spec fn Patch.literal_size(self) -> Int {
+  @passes.sum(pass => pass.operations.sum(meaning.literal_size))
 }
 
 // It's none unless the file is all whole chunks, whose checksums and operations are valid.
@@ -52,16 +84,26 @@ pub spec fn Patch.with_chunk(self, payload: [u8], checksum: u32) -> Patch? {
     checksum,
   }
 
-  if @header.size == header_size {
-    return Patch { ..next, operations: @operations + try operations_in(payload) }
+  if @chunk_count == 0 and payload.size == opening_size {
+    return Patch { ..next, opening: payload }
   }
 
-  if @is_next_in_header(payload) { Patch { ..next, header: @header + payload } } else { none }
+  current = try @current.with_payload(payload)
+  if not current.is_whole() { return Patch { ..next, current } }
+  Patch { ..next, passes: @passes + [current], current: Pass {} }
+}
+
+pub spec fn Pass.with_payload(self, payload: [u8]) -> Pass? {
+  if @header.size == header_size {
+    return Pass { ..self, operations: @operations + try operations_in(payload) }
+  }
+
+  if @is_next_in_header(payload) { Pass { ..self, header: @header + payload } } else { none }
 }
 
 // Each of the header's chunks is full, by the size that it names, but for the last, which ends
 // where the header does.
-pub spec fn Patch.is_next_in_header(self, payload: [u8]) -> Bool {
+pub spec fn Pass.is_next_in_header(self, payload: [u8]) -> Bool {
   number_at(@header + payload, 4, 2) is some(chunk_size)
     and payload.size == min(chunk_size - 6, header_size - @header.size)
 }
@@ -103,21 +145,37 @@ pub spec fn operations_in(payload: [u8]) -> [Op]? {
   [op] + try operations_in(payload[size..])
 }
 
-pub spec fn is_header(header: [u8], update: Update, chunk_size: Int) -> Bool {
+pub spec fn is_opening(opening: [u8], update: Update, pass_count: Int) -> Bool {
+  opening.size == opening_size
+    and opening[..4] == "WBPM".bytes
+    and 2 <= pass_count <= 32
+    and opening[4] == pass_count
+    and number_at(opening, 5, 4) == max(update.old_image.size, update.new_image.size)
+}
+
+pub spec fn is_header(
+  header: [u8],
+  old_image: [u8],
+  new_image: [u8],
+  window: Int,
+  chunk_size: Int,
+) -> Bool {
   opaque
 
   claim if result {
-    header.size == header_size and number_at(header, 4, 2) == chunk_size
+    header.size == header_size
+      and number_at(header, 4, 2) == chunk_size
+      and number_at(header, 46, 4) == new_image.size
   }
 
   header.size == header_size
     and header[..4] == "WBP2".bytes
     and number_at(header, 4, 2) == chunk_size
-    and number_at(header, 6, 4) == update.window
-    and number_at(header, 10, 4) == update.old_image.size
-    and header[14..46] == sha256.sha256_of(update.old_image)
-    and number_at(header, 46, 4) == update.new_image.size
-    and header[50..] == sha256.sha256_of(update.new_image)
+    and number_at(header, 6, 4) == window
+    and number_at(header, 10, 4) == old_image.size
+    and header[14..46] == sha256.sha256_of(old_image)
+    and number_at(header, 46, 4) == new_image.size
+    and header[50..] == sha256.sha256_of(new_image)
 }
 
 // The payload of the chunk at the start of the input, and its checksum, which has to carry on from

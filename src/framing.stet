@@ -16,15 +16,17 @@ pub type PassCount = Int where 1 <= it <= 32
 
 // Tells a device how many passes follow, and how much flash they need.
 pub fn opening(update: Update, pass_count: PassCount) -> List<u8> {
+  claim if pass_count > 1 { format.is_opening(result, update, pass_count) }
+
   var out = copy "WBPM".bytes
   out.push(u8(pass_count))
-  out.put_le32(u32(max(update.old_image.size, update.new_image.size)))
+  out.put_le32(u32(update.larger_size()))
   out
 }
 
 // Tells a device all that it needs to refuse a patch before it has overwritten anything.
 pub fn header(update: Update, chunk_size: ChunkSize) -> List<u8> {
-  claim format.is_header(result, update, chunk_size)
+  claim format.is_header(result, update.old_image, update.new_image, update.window, chunk_size)
 
   var out = copy "WBP2".bytes
   out.put_le16(u16(chunk_size))

@@ -1,13 +1,18 @@
 // Makes a whole patch, and has each chunk confirmed as soon as it's made.
 import ./applier { Session }
 import ./checker { Checker, ConfirmedChunk }
-import ./format { Patch }
+import ./format { Pass, Patch }
 import ./framing { ChunkSize, Framer }
 import ./meaning
 import ./packer { Packer }
 import ./update { Update }
 
-pub data Summary { patch_size: Size = 0, chunk_count: Size = 0, inserted: Size = 0 }
+pub data Summary {
+  patch_size: Size = 0,
+  chunk_count: Size = 0,
+  inserted: Size = 0,
+  pass_count: Size = 0,
+}
 
 // Whether the file is a patch that performs the update, and the summary is true of it.
 pub spec fn Summary.describes(self, file: [u8], update: Update, chunk_size: Int) -> Bool {
@@ -15,7 +20,8 @@ pub spec fn Summary.describes(self, file: [u8], update: Update, chunk_size: Int)
     and patch.performs(update, chunk_size)
     and @patch_size == file.size
     and @chunk_count == patch.chunk_count
-    and @inserted == patch.operations.sum(meaning.literal_size)
+    and @inserted == patch.literal_size()
+    and @pass_count == patch.passes.size
 }
 
 // Passes each chunk to `write`, in order. The patch is whole only if this succeeds.
@@ -29,53 +35,16 @@ pub fn make<E>(
 
   // One applier gets all of the chunks, and ends with the new image.
   claim Session.open.calls.size <= 1 except [write]
-  claim before Checker.confirm(_, chunk) { chunk.size <= chunk_size } except [write]
+  claim before Checker.confirm(_, chunk, _) { chunk.size <= chunk_size } except [write]
   claim if succeeds {
     any Session.finish(_) returned image { image == update.new_image }
   } except [write]
 
   var sender = Sender { framer: Framer.new(), checker: Checker.open(update, chunk_size) }
-  header = framing.header(update, chunk_size)
-  room = chunk_size - framing.overhead
-  var header_sent = 0
-  while header_sent < header.size {
-    // What has been sent reads as the start of the header.
-    invariant sender.sent == applier.fed() and sender.is_in_step()
-    invariant sender.patch.header == header[..header_sent] and sender.patch.operations == []
-    invariant sender.patch.largest_chunk <= chunk_size
-    invariant sender.summary.chunk_count == Session.feed.calls.size
-    invariant sender.checker.new_image == update.new_image
-    invariant applier.output() == update.new_image[..sender.checker.matched]
-
-    piece = header[header_sent..].first_items(room)
-    chunk = sender.send(piece)
-    header_sent += piece.size
-
-    // save_patch in main.stet claims this of each chunk that's written.
-    prove applier.output() == update.new_image[..sender.checker.matched]
-    write(chunk)
-  }
-
-  var packer = Packer.new(update)
-  while packer.next_payload(room) is some(payload) {
-    // What has been sent reads as the header and the operations packed so far.
-    invariant sender.sent == applier.fed() and sender.is_in_step()
-    invariant sender.patch.header == header and sender.patch.operations == packer.packed
-    invariant sender.patch.largest_chunk <= chunk_size
-    invariant sender.summary.chunk_count == Session.feed.calls.size > 0
-    invariant sender.checker.new_image == update.new_image
-    invariant applier.output() == update.new_image[..sender.checker.matched]
-
-    chunk = sender.send(payload)
-
-    // save_patch in main.stet claims this of each chunk that's written.
-    prove applier.output() == update.new_image[..sender.checker.matched]
-    write(chunk)
-  }
-
+  sender.send_pass(update, chunk_size, write)
   Sender { checker, summary, .. } = take sender
-  checker.finish()
-  Summary { ..summary, inserted: packer.inserted }
+  checker.finish(update.new_image)
+  summary
 }
 
 type Sender {
@@ -93,17 +62,74 @@ spec fn Sender.is_in_step(self) -> Bool {
     and @summary.chunk_count == @patch.chunk_count
 }
 
-fn Sender.send(edit self, payload: [u8]) -> ConfirmedChunk {
+fn Sender.send_pass<E>(
+  edit self,
+  pass: Update,
+  chunk_size: ChunkSize,
+  write: fn(ConfirmedChunk) fails E,
+) {
+  header = framing.header(pass, chunk_size)
+  room = chunk_size - framing.overhead
+  var header_sent = 0
+  while header_sent < header.size {
+    // What has been sent reads as the start of the header.
+    invariant @sent == old @sent + applier.fed() and @is_in_step()
+    invariant @has_added(old @patch, Pass { header: header[..header_sent] })
+    invariant @patch.largest_chunk <= chunk_size
+    invariant @summary.chunk_count == old @summary.chunk_count + Session.feed.calls.size
+    invariant applier.output() == pass.new_image[..@checker.matched]
+
+    piece = header[header_sent..].first_items(room)
+    chunk = @send(piece, pass.new_image)
+    header_sent += piece.size
+
+    // save_patch in main.stet claims this of each chunk that's written.
+    prove applier.output() == pass.new_image[..@checker.matched]
+    write(chunk)
+  }
+
+  var packer = Packer.new(pass)
+  while packer.next_payload(room) is some(payload) {
+    // What has been sent reads as the header and the operations packed so far.
+    invariant @sent == old @sent + applier.fed() and @is_in_step()
+    invariant @has_added(old @patch, Pass { header, operations: packer.packed })
+    invariant @patch.largest_chunk <= chunk_size
+    invariant @summary.chunk_count == old @summary.chunk_count + Session.feed.calls.size
+    invariant applier.output() == pass.new_image[..@checker.matched]
+
+    chunk = @send(payload, pass.new_image)
+
+    // save_patch in main.stet claims this of each chunk that's written.
+    prove applier.output() == pass.new_image[..@checker.matched]
+    write(chunk)
+  }
+
+  @checker.end_pass(pass.new_image)
+  @summary.inserted += packer.inserted
+  @summary.pass_count += 1
+}
+
+// Whether a device has read this much of one more pass since it had read `start`.
+spec fn Sender.has_added(self, start: Patch, pass: Pass) -> Bool {
+  @patch.opening == start.opening
+    and if pass.is_whole() {
+      @patch.passes == start.passes + [pass] and @patch.current == Pass {}
+    } else {
+      @patch.passes == start.passes and @patch.current == pass
+    }
+}
+
+// `image` is the one that the payload's pass is to write.
+fn Sender.send(edit self, payload: [u8], image: [u8]) -> ConfirmedChunk {
   proved require @is_in_step()
   proved require @patch.with_chunk(payload, 0) is not none
 
-  claim before Checker.confirm(_, chunk) { chunk.size == payload.size + framing.overhead }
+  claim before Checker.confirm(_, chunk, _) { chunk.size == payload.size + framing.overhead }
   claim Session.feed.calls.size == 1
-  claim @checker.new_image == old @checker.new_image
   claim if succeeds {
     checker.was_last_taken(result)
       and @sent == old @sent + applier.fed()
-      and applier.output() == @checker.new_image[old @checker.matched..@checker.matched]
+      and applier.output() == image[old @checker.matched..@checker.matched]
   }
 
   claim if succeeds {
@@ -111,7 +137,7 @@ fn Sender.send(edit self, payload: [u8]) -> ConfirmedChunk {
   }
 
   chunk = @framer.frame(payload)
-  confirmed = @checker.confirm(chunk)
+  confirmed = @checker.confirm(chunk, image)
   @summary.patch_size += chunk.size
   @summary.chunk_count += 1
   proof format.reads_one_more_chunk(@sent, chunk)

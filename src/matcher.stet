@@ -2,7 +2,7 @@
 import leb128
 import ./index { Index }
 import ./ops { Length, Shift }
-import ./update { Update }
+import ./update { Update, can_copy }
 
 // These bound the time that's spent at one position, at some cost in the patch's size.
 const max_candidates = 128
@@ -22,7 +22,7 @@ pub data Match { at: Size, length: Length, shift: Shift }
 
 pub spec fn Match.is_sound(self, update: Update) -> Bool {
   @at + @length <= update.new_image.size
-    and update.can_copy(@at, @length, @shift)
+    and can_copy(update.old_image.size, update.window, @at, @length, @shift)
     and update.old_image[@at + @shift..@at + @shift + @length]
       == update.new_image[@at..@at + @length]
 }

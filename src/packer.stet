@@ -19,7 +19,8 @@ pub type Packer {
   claim @inserted <= @position <= @update.new_image.size
 
   // The operations so far stay in the window, and write the start of the new image.
-  claim meaning.applied(@update, @packed) == @update.new_image[..@position]
+  claim meaning.applied(@update.old_image, @update.window, @packed)
+    == @update.new_image[..@position]
   claim @inserted == @packed.sum(meaning.literal_size)
   claim if @upcoming is some(found) { @position <= found.at and found.is_sound(@update) }
 
@@ -34,7 +35,8 @@ pub fn Packer.new(update: Update) -> Packer {
 // Returns none once the payloads so far write all of the new image.
 pub fn Packer.next_payload(edit self, room: Room) -> List<u8>? {
   claim @update == old @update
-  claim (result is none) == (meaning.applied(@update, old @packed) == @update.new_image)
+  claim (result is none)
+    == (meaning.applied(@update.old_image, @update.window, old @packed) == @update.new_image)
   claim if result is none { @packed == old @packed }
   claim if result is some(payload) { payload.size <= room and @position > old @position }
 

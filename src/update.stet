@@ -1,4 +1,4 @@
-// What a patch is asked to do.
+// What a patch, or one of its passes, is asked to do.
 import ./ops { max_image_size }
 
 pub type Image = List<u8> where it.size <= max_image_size
@@ -8,6 +8,9 @@ pub type Window = Int where 1 <= it <= max_image_size
 
 pub data Update { old_image: Image, new_image: Image, window: Window }
 
+// The flash that a device needs. No image between passes may be larger.
+pub fn Update.larger_size(self) -> Int { max(@old_image.size, @new_image.size) }
+
 // The window has `window` bytes, and half of them (rounded down) are behind the write position.
 pub spec fn is_in_window(window: Int, write_position: Int, source: Int) -> Bool {
   first = write_position - window / 2
@@ -16,8 +19,8 @@ pub spec fn is_in_window(window: Int, write_position: Int, source: Int) -> Bool 
 
 // Whether a copy that starts writing at `at` finds each of its bytes in the old image, and in the
 // window as it is when that byte is written.
-pub spec fn Update.can_copy(self, at: Int, length: Int, shift: Int) -> Bool {
+pub spec fn can_copy(old_size: Int, window: Int, at: Int, length: Int, shift: Int) -> Bool {
   0 <= at + shift
-    and at + shift + length <= @old_image.size
-    and every position in at..at + length { is_in_window(@window, position, position + shift) }
+    and at + shift + length <= old_size
+    and every position in at..at + length { is_in_window(window, position, position + shift) }
 }
