@@ -5,6 +5,7 @@ import ./applier { Session }
 import ./checker
 import ./framing { ChunkSize }
 import ./maker { Summary }
+import ./mover { Plan }
 import ./ops
 import ./update { Image, Update, Window }
 
@@ -107,7 +108,7 @@ fn save_patch(out: Path, update: Update, chunk_size: ChunkSize) -> Summary {
   claim before io.save_with(path, _, _) { path == out }
 
   var summary = Summary {}
-  checker.save(out, write => summary = maker.make(update, chunk_size, write))
+  checker.save(out, write => summary = maker.make(update, chunk_size, Plan {}, write))
 
   summary
 }

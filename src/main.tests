@@ -24,7 +24,7 @@ test "it saves a patch, and reports its size and the literal bytes" with scenari
 
     patch = read_file_bytes("patch") else panic("the patch is missing")
     expect patch.size == 104
-    expect model.apply_patch(old_text, 64, patch).replay.image == new_text.bytes
+    expect model.apply_patch(old_text, 64, patch).image() == new_text.bytes
   })
 }
 

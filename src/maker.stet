@@ -4,6 +4,7 @@ import ./checker { Checker, ConfirmedChunk }
 import ./format { Pass, Patch }
 import ./framing { ChunkSize, Framer }
 import ./meaning
+import ./mover { Mover, Plan }
 import ./packer { Packer }
 import ./update { Update }
 
@@ -28,10 +29,12 @@ pub spec fn Summary.describes(self, file: [u8], update: Update, chunk_size: Int)
 pub fn make<E>(
   update: Update,
   chunk_size: ChunkSize,
+  plan: Plan,
   write: fn(ConfirmedChunk) fails E,
 ) -> Summary {
   claim if succeeds { result.describes(applier.fed(), update, chunk_size) }
   claim if succeeds { result.chunk_count == Session.feed.calls.size }
+  claim if succeeds { result.pass_count == plan.pass_count }
 
   // One applier gets all of the chunks, and ends with the new image.
   claim Session.open.calls.size <= 1 except [write]
@@ -41,7 +44,14 @@ pub fn make<E>(
   } except [write]
 
   var sender = Sender { framer: Framer.new(), checker: Checker.open(update, chunk_size) }
-  sender.send_pass(update, chunk_size, write)
+  if plan.pass_count == 1 {
+    sender.send_pass(update, chunk_size, write)
+  } else {
+    write(sender.send(framing.opening(update, plan.pass_count), []))
+    var mover = Mover.new(update, plan)
+    while mover.next_pass() is some(pass) { sender.send_pass(pass, chunk_size, write) }
+  }
+
   Sender { checker, summary, .. } = take sender
   checker.finish(update.new_image)
   summary

@@ -1,20 +1,30 @@
 import io
 import random
 import system { FakeDisk }
+import ./aligner
 import ./applier { Device }
-import ./model { Images, Replay }
+import ./model { Images }
+import ./scanner { Reach }
 import ./tables { Change, Table }
 
 with Fs, Disk, FileInfo, FileControl = FakeDisk.new()
 
-fn make_and_replay(job: Update, chunk_size: ChunkSize) -> Summary {
+fn make_and_replay(job: Update, chunk_size: ChunkSize, plan: Plan = Plan {}) -> Summary {
   var summary = Summary {}
-  checker.save("patch", write => summary = make(job, chunk_size, write))
+  checker.save("patch", write => summary = make(job, chunk_size, plan, write))
 
   patch = io.read("patch")
   applied = model.apply_patch(job.old_image, job.window, patch)
-  expect applied.header == framing.header(job, chunk_size)
-  expect applied.replay == Replay { image: job.new_image, inserted: summary.inserted }
+  var flash = copy job.old_image
+  for pass in applied.passes {
+    made = Update { old_image: flash, new_image: pass.replay.image, window: job.window }
+    expect pass.header == framing.header(made, chunk_size)
+    flash = pass.replay.image
+  }
+
+  expect flash == job.new_image
+  expect summary.inserted == applied.passes.sum(pass => pass.replay.inserted)
+  expect summary.pass_count == applied.passes.size == plan.pass_count
   expect applied.chunk_sizes.all(size => size <= chunk_size)
   expect (summary.patch_size, summary.chunk_count) == (patch.size, applied.chunk_sizes.size)
   summary
@@ -107,7 +117,7 @@ test "each chunk is fed before it's written, and none is written after a wrong o
   job = Update { old_image: [], new_image: List.filled(100, u8(7)), window: 16 }
   last_good = each(1..=5)  // The header has four chunks.
   var written = 0
-  expect make(job, 32, _ => {
+  expect make(job, 32, Plan {}, _ => {
     written += 1
     expect Session.feed.calls.size == written
     if written == last_good { Session.feed.answer_next([8]) }
@@ -116,8 +126,56 @@ test "each chunk is fed before it's written, and none is written after a wrong o
   expect written == last_good and Session.open.calls.size == 1
 }
 
+fn plan_for(job: Update, pass_count: framing.PassCount) -> Plan {
+  Plan { pass_count, pieces: aligner.align(job, Reach.of(job.window, pass_count)) }
+}
+
+type TinyWindow = Int where 1 <= it <= 100
+
+test "any number of passes rebuilds the new image, on a device with just enough flash or more" (
+  images: Images,
+  window: TinyWindow,
+  chunk_size: SmallChunk,
+  pass_count: framing.PassCount,
+  spare: u8,
+) {
+  job = Update { old_image: images.old_image(), new_image: images.new_image(), window }
+  _ = make_and_replay(job, chunk_size, plan_for(job, pass_count))
+  device = Device {
+    flash_size: u32(job.larger_size() + spare),
+    window_size: u32(window + spare),
+    chunk_size: u16(chunk_size + spare),
+  }
+
+  expect apply_on(device, job) == job.new_image
+}
+
+test "a device with too little flash for either image refuses the opening chunk" {
+  (old_size, new_size) = each((100, 200), (200, 100))
+  var rng = random.new(1)
+  job = Update { old_image: rng.bytes(old_size), new_image: rng.bytes(new_size), window: 16 }
+  _ = make_and_replay(job, 32, plan_for(job, 2))
+  var session = Session.open(Device { flash_size: 199, window_size: 16, chunk_size: 32 }, "")
+  expect session.feed(io.read("patch")[..15]) fails :device_too_small
+}
+
+test "one applier takes every pass, and no chunk is written after a wrong one in any of them" {
+  var rng = random.new(1)
+  image = rng.bytes(200)
+  job = Update { old_image: image, new_image: image[90..], window: 64 }
+  last_good = each(1..=6)  // After the opening chunk, each pass has two.
+  var written = 0
+  expect make(job, 1024, plan_for(job, 3), _ => {
+    written += 1
+    expect Session.feed.calls.size == written
+    if written == last_good { Session.feed.answer_next("wrong".bytes) }
+  }) fails :wrong_output
+
+  expect written == last_good and Session.open.calls.size == 1
+}
+
 fn patch_size(old_image: [u8], new_image: [u8], window: update.Window) -> Int {
-  make(Update { old_image, new_image, window }, 1024, _ => {}).patch_size
+  make(Update { old_image, new_image, window }, 1024, Plan {}, _ => {}).patch_size
 }
 
 test "a larger window doesn't swell the patch for 256 KiB of flags" {

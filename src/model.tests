@@ -83,25 +83,45 @@ pub fn with_same_crc(image: [u8], edit rng: random.Rng) -> List<u8> {
   other
 }
 
-pub data Applied { header: List<u8>, replay: Replay, chunk_sizes: List<Int> }
+pub data Pass { header: List<u8> = [], replay: Replay = Replay {} }
+pub data Applied { passes: List<Pass>, chunk_sizes: List<Int> }
+
+pub fn Applied.image(self) -> List<u8> { @passes[@passes.size - 1].replay.image }
 
 pub fn apply_patch(old_image: [u8], window: Int, patch: [u8]) -> Applied {
-  var header = List<u8>(), replay = Replay {}, chunk_sizes = List<Int>(), at = 0
+  var passes = List<Pass>(), pass = Pass {}, flash = copy old_image
+  var opening: List<u8>? = none, chunk_sizes = List<Int>(), at = 0
   while at < patch.size {
     size = Int(patch[at]) + 256 * Int(patch[at + 1])
     payload = patch[at + 2..at + 2 + size]
-    if header.size < 82 {
-      header.extend(payload)
-      is_full = header.le16(4) == u16(size + 6)
-      expect header.size == 82 or (header.size < 82 and is_full)
+    if at == 0 and payload.starts_with("WBPM") {
+      opening = payload
+    } else if pass.header.size < 82 {
+      pass.header.extend(payload)
+      is_full = pass.header.le16(4) == u16(size + 6)
+      expect pass.header.size == 82 or (pass.header.size < 82 and is_full)
     } else {
-      replay.run(old_image, window, payload)
+      pass.replay.run(flash, window, payload)
+    }
+
+    if pass.header.size == 82 and pass.header.le32(46) == u32(pass.replay.image.size) {
+      flash = pass.replay.image
+      passes.push(replace(edit pass, Pass {}))
     }
 
     chunk_sizes.push(size + 6)
     at += size + 6
   }
 
-  expect at == patch.size and header.size == 82
-  Applied { header, replay, chunk_sizes }
+  expect at == patch.size and pass == Pass {}
+  larger_size = max(old_image.size, flash.size)
+  expect passes.all(it => it.replay.image.size <= larger_size)
+  if opening is some(payload) {
+    expect payload == concat(["WBPM", [u8(passes.size)], u32(larger_size).le_bytes()])
+    expect 2 <= passes.size <= 32
+  } else {
+    expect passes.size == 1
+  }
+
+  Applied { passes, chunk_sizes }
 }
