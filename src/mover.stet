@@ -15,7 +15,7 @@ pub type Mover {
   pub readonly update: read Update,
   pub readonly image: Image,  // what the flash holds after the passes so far
   pub readonly passes_left: Size,
-  pieces: List<Piece>,  // with shifts into `image`, and an empty one at each end
+  pieces: List<Piece>,  // with shifts into `image`, and one at each end that starts out empty
 }
 
 pub fn Mover.new(update: Update, plan: Plan) -> Mover {
@@ -39,7 +39,7 @@ pub fn Mover.next_pass(edit self) -> Update? {
 fn Mover.slide_pieces(edit self) -> List<u8> {
   now = Reach.of(@update.window, 1)
   later = Reach.of(@update.window, @passes_left)
-  var next = List<u8>(), read_to = 0, step = 0
+  var read_to = @pieces[0].length, next = copy @image[..read_to], step = 0
   for number in 1..@pieces.size {
     piece = @pieces[number]
     source = piece.at + piece.shift

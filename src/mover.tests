@@ -24,6 +24,11 @@ test "a block is added or removed a part at a time" {
   expect images_from("ab12345cd", "abcd", 3, [(0, 2, 0), (2, 2, 5)]) == ["ab345cd", "ab5cd", "abcd"]
 }
 
+test "what's been added at either end is kept by the later passes" {
+  expect images_from("ab", "12345ab", 3, [(5, 2, -5)]) == ["12ab", "1234ab", "12345ab"]
+  expect images_from("ab", "ab12345", 3, [(0, 2, 0)]) == ["ab12", "ab1234", "ab12345"]
+}
+
 test "an edit that one pass can make isn't split" {
   expect images_from("abc", "a1b23c", 2, [(0, 1, 0), (2, 1, -1), (5, 1, -3)]) == ["a1bc", "a1b23c"]
   expect images_from("aXbc", "a12b34c", 2, [(0, 1, 0), (3, 1, -1), (6, 1, -3)])
