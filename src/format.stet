@@ -10,7 +10,7 @@ import ./update { Update }
 part proofs/format
 
 pub const header_size = 82
-const opening_size = 9
+pub const opening_size = 9
 
 pub spec data Pass { header: List<u8> = [], operations: List<Op> = [] }
 

@@ -1,0 +1,67 @@
+// Decides how many passes a patch makes.
+import ./aligner { Piece }
+import ./format
+import ./framing { ChunkSize, PassCount }
+import ./mover { Mover, Plan }
+import ./packer { Packer }
+import ./scanner { Reach }
+import ./update { Update }
+
+// About what a pass costs, for its header and a chunk of copies.
+const pass_cost = 100
+
+// Returns the plan with the smallest patch, of a few that it tries. A tie goes to fewer passes.
+pub fn plan(update: Update, chunk_size: ChunkSize, max_passes: PassCount) -> Plan {
+  claim result.pass_count <= max_passes
+
+  if max_passes == 1 { return Plan {} }
+  pieces = aligner.align(update, Reach.of(update.window, max_passes))
+  var best = Plan {}, best_size: Size? = none
+  for pass_count in counts_to_try(update, pieces, max_passes) {
+    reach = Reach.of(update.window, pass_count)
+    other = Plan { pass_count, pieces: pieces.filter(piece => reach.has(piece.shift)) }
+    size = patch_size(update, chunk_size, other)
+    size_to_beat = best_size else pass_size(update, chunk_size)
+    if size < size_to_beat { best = other }
+    best_size = min(size, size_to_beat)
+  }
+
+  best
+}
+
+// Only a count that's the fewest to reach something is worth a try. The last few bytes may not pay
+// for their passes, so one try is the count that seems to save most. The other reaches everything,
+// since a short piece of padding can save much more than its size.
+fn counts_to_try(update: Update, pieces: [Piece], max_passes: PassCount) -> List<PassCount> {
+  var tries = List<(PassCount, Int)>(), reached = reached_by(update, pieces, 1)
+  for count in 2..=max_passes {
+    more = reached_by(update, pieces, count)
+    if more > reached { tries.push((count, more - count * pass_cost)) }
+    reached = more
+  }
+
+  likeliest = tries.max_by(((count, saving)) => (saving, -count)) else return []
+  var counts = [likeliest.0, tries[tries.size - 1].0].list()
+  counts.dedup()
+  counts
+}
+
+fn reached_by(update: Update, pieces: [Piece], pass_count: PassCount) -> Int {
+  reach = Reach.of(update.window, pass_count)
+  pieces.sum(piece => if reach.has(piece.shift) { piece.matched } else { 0 })
+}
+
+// The size of the file that maker.stet makes from a plan of several passes.
+fn patch_size(update: Update, chunk_size: ChunkSize, plan: Plan) -> Size {
+  var mover = Mover.new(update, plan), size = format.opening_size + framing.overhead
+  while mover.next_pass() is some(pass) { size += pass_size(pass, chunk_size) }
+  size
+}
+
+fn pass_size(pass: Update, chunk_size: ChunkSize) -> Size {
+  room = chunk_size - framing.overhead
+  var size = format.header_size + format.header_size.ceil_div(room) * framing.overhead
+  var packer = Packer.new(pass)
+  while packer.next_payload(room) is some(payload) { size += payload.size + framing.overhead }
+  size
+}

@@ -1,0 +1,103 @@
+import random
+import ./maker { Summary }
+import ./model { Images }
+import ./update { Window }
+
+fn summary_of(job: Update, max_passes: PassCount, chunk_size: ChunkSize = 1024) -> Summary {
+  maker.make(job, chunk_size, plan(job, chunk_size, max_passes), _ => {})
+}
+
+type SmallWindow = Int where 1 <= it <= 100
+type SmallChunk = Int where 32 <= it <= 200
+
+test "a plan's size is worked out exactly" (
+  images: Images,
+  window: SmallWindow,
+  chunk_size: SmallChunk,
+  pass_count: PassCount,
+) {
+  job = Update { old_image: images.old_image(), new_image: images.new_image(), window }
+  chosen = Plan { pass_count, pieces: aligner.align(job, Reach.of(window, pass_count)) }
+  size = if pass_count == 1 {
+    pass_size(job, chunk_size)
+  } else {
+    patch_size(job, chunk_size, chosen)
+  }
+
+  expect size == maker.make(job, chunk_size, chosen, _ => {}).patch_size
+}
+
+test "several passes are used only if the patch is then smaller" (
+  images: Images,
+  window: SmallWindow,
+  chunk_size: SmallChunk,
+  max_passes: PassCount,
+) {
+  job = Update { old_image: images.old_image(), new_image: images.new_image(), window }
+  (one, allowed) = (summary_of(job, 1, chunk_size), summary_of(job, max_passes, chunk_size))
+  expect allowed.pass_count <= max_passes
+  expect if allowed.pass_count == 1 { allowed == one } else { allowed.patch_size < one.patch_size }
+}
+
+test "two passes are used from the first size at which they save a byte" {
+  var rng = random.new(1)
+  image = rng.bytes(200)
+  (kept, passes, size) = each((113, 1, 209), (114, 2, 209))
+  job = Update { old_image: image[..48 + kept], new_image: image[48..48 + kept], window: 64 }
+  summary = summary_of(job, 8)
+  expect (summary.pass_count, summary.patch_size) == (passes, size)
+}
+
+test "6,000 bytes before 500 KB take three passes at a window of 4096" {
+  var rng = random.new(1)
+  image = rng.bytes(500_000)
+  summary =
+    summary_of(Update { old_image: image, new_image: rng.bytes(6000) + image, window: 4096 }, 8)
+  expect summary.pass_count == 3 and summary.patch_size < 7000 and summary.inserted == 6000
+}
+
+type BlockWindow = Int where 3 <= it <= 1000
+
+test "one block that's added or removed takes the fewest passes that reach" (
+  seed: u64,
+  window: BlockWindow,
+  passes: PassCount,
+  is_added: Bool,
+  is_at_limit: Bool,
+  place: u8,
+) {
+  var rng = random.new(seed)
+  step = if is_added { window / 2 } else { (window - 1) / 2 }
+  block = rng.bytes(if is_at_limit { passes * step } else { (passes - 1) * step + 1 })
+  short = rng.bytes(6000)
+  long = concat([short[..place], block, short[place..]])
+  (old_image, new_image) = if is_added { (short, long) } else { (long, short) }
+  job = Update { old_image, new_image, window }
+  for max_passes in [passes, 32] { expect summary_of(job, max_passes).pass_count == passes }
+  if passes > 1 { expect summary_of(job, passes - 1).pass_count == 1 }
+}
+
+test "what's out of reach is inserted, and the rest is still moved" {
+  var rng = random.new(1)
+  image = rng.bytes(9000)
+  job = Update { old_image: image, new_image: image[60..3000] + image[8000..], window: 64 }
+  summary = summary_of(job, 32)
+  expect (summary.pass_count, summary.inserted) == (2, 1000)
+}
+
+test "a few bytes that have moved far don't get passes of their own" {
+  var rng = random.new(1)
+  image = rng.bytes(3800)
+  job = Update { old_image: image, new_image: image[60..3000] + image[3700..], window: 64 }
+  summary = summary_of(job, 32)
+  expect (summary.pass_count, summary.inserted) == (2, 100)
+}
+
+test "a little padding that has grown a lot gets the passes that spread it" {
+  var rng = random.new(1)
+  (code, dropped, trailer) = (rng.bytes(20_000), rng.bytes(9000), rng.bytes(100))
+  old_image = concat([code, dropped, List.filled(200, u8(0xff)), trailer])
+  new_image = concat([code[3000..], List.filled(12_200, u8(0xff)), trailer])
+  summary = summary_of(Update { old_image, new_image, window: 4096 }, 32)
+  expect summary.pass_count == 6 and summary.patch_size < 1000
+}
