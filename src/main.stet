@@ -1,12 +1,12 @@
-// patchmaker OLD NEW --window BYTES --out PATCH [--chunk-size BYTES]
+// patchmaker OLD NEW --window BYTES --out PATCH [--chunk-size BYTES] [--passes N]
 import cli
 import io
 import ./applier { Session }
 import ./checker
-import ./framing { ChunkSize }
+import ./framing { ChunkSize, PassCount }
 import ./maker { Summary }
-import ./mover { Plan }
 import ./ops
+import ./planner
 import ./update { Image, Update, Window }
 
 // The only way to write a file is the one that takes confirmed chunks.
@@ -22,6 +22,7 @@ data Options {
   window: Window,  // how many bytes of OLD the device holds, half of them behind where it writes
   out: cli.File,  // where to save the patch
   chunk_size: ChunkSize = 1024,  // the largest chunk that the device can receive
+  passes: PassCount?,  // the most times that the device may rewrite its flash, to move code further
 }
 
 Options is cli.Cli {
@@ -29,7 +30,8 @@ Options is cli.Cli {
   new_file as "NEW",
   window as "-w --window BYTES",
   out as "-o --out PATCH",
-  chunk_size as "--chunk-size BYTES"
+  chunk_size as "--chunk-size BYTES",
+  passes as "--passes N"
 }
 
 type OutputIsInput {}
@@ -38,10 +40,11 @@ fn read_image(path: Path) -> Image { io.read(path, max_bytes: ops.max_image_size
 
 fn run(options: Options) {
   // The patch is the one that the command line asks for.
-  claim before save_patch(out, update, chunk_size) {
+  claim before save_patch(out, update, chunk_size, max_passes) {
     out == options.out.path()
       and update.window == options.window
       and chunk_size == options.chunk_size
+      and max_passes == (options.passes else 1)
       and (any io.read(path, _) returned image {
         path == options.old_file.path() and update.old_image == image
       })
@@ -51,7 +54,7 @@ fn run(options: Options) {
   }
 
   // It doesn't replace either image.
-  claim before save_patch(out, _, _) {
+  claim before save_patch(out, _, _, _) {
     io.is_same_file(out, options.old_file.path()) returned false
       and io.is_same_file(out, options.new_file.path()) returned false
   }
@@ -59,11 +62,12 @@ fn run(options: Options) {
   // It's saved once, and the report gives its numbers.
   claim save_patch.calls.size <= 1
   claim if succeeds {
-    any save_patch(_, update, _) returned summary {
+    any save_patch(_, update, _, _) returned summary {
       noun = if summary.chunk_count == 1 { "chunk" } else { "chunks" }
       io.printed()
         == "patch size: {summary.patch_size} bytes in {summary.chunk_count} {noun}\n".bytes
           + "inserted literally: {summary.inserted} of {update.new_image.size} bytes\n".bytes
+          + if options.passes is none { [] } else { "passes: {summary.pass_count}\n".bytes }
     }
   }
 
@@ -77,13 +81,14 @@ fn run(options: Options) {
   new_image = read_image(options.new_file.path())
   update = Update { old_image, new_image, window: options.window }
 
-  summary = save_patch(out, update, options.chunk_size)
+  summary = save_patch(out, update, options.chunk_size, options.passes else 1)
   chunks = if summary.chunk_count == 1 { "chunk" } else { "chunks" }
   Console.print("patch size: {summary.patch_size} bytes in {summary.chunk_count} {chunks}")
   Console.print("inserted literally: {summary.inserted} of {update.new_image.size} bytes")
+  if options.passes is not none { Console.print("passes: {summary.pass_count}") }
 }
 
-fn save_patch(out: Path, update: Update, chunk_size: ChunkSize) -> Summary {
+fn save_patch(out: Path, update: Update, chunk_size: ChunkSize, max_passes: PassCount) -> Summary {
   // The file is given a chunk only if it's the latest that the applier took, all the earlier ones
   // have been given once, and the applier's output so far matches the new image.
   claim before checker.append(bytes, _) {
@@ -102,13 +107,15 @@ fn save_patch(out: Path, update: Update, chunk_size: ChunkSize) -> Summary {
 
   // Those bytes turn the old image into exactly the new one, and the summary is true of them.
   claim if succeeds { result.describes(applier.fed(), update, chunk_size) }
+  claim if succeeds { result.pass_count <= max_passes }
 
   claim never uses files except [io.save_with]
   claim io.save_with.calls.size <= 1
   claim before io.save_with(path, _, _) { path == out }
 
+  plan = planner.plan(update, chunk_size, max_passes)
   var summary = Summary {}
-  checker.save(out, write => summary = maker.make(update, chunk_size, Plan {}, write))
+  checker.save(out, write => summary = maker.make(update, chunk_size, plan, write))
 
   summary
 }

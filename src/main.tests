@@ -121,6 +121,65 @@ test "0s and 1s that have moved earlier are one copy" with scenarios {
     == "patch size: 97 bytes in 2 chunks\ninserted literally: 0 of 5960 bytes\n"
 }
 
+const letters = """
+  g7DfaPuYzO5ZlzlwMlrsRNeOQvteq8W07P2qBGokU4v1w8ozDyk3YDx6VYuN1hX24m3XduEqHgrWAyKfWlrLefZPNJVXGAeF
+  onchtLOWGQfIbLOhNivCaibaOvOxGsGy0EDn00yDl5ErpMbESYqOQLJjnxVQQogYftFBiQqCViqTMBr8wp7KHA1PH3bVmDiP
+  01s3kjzLtnqw3LmNyqRs0rm1ggoqAfaDcWViazQLntK3rIzhPfI9Aq4e0m6yHKuPmjfNkPv2AyT3iSdlaKC7TGvmlWsgnDmT
+  pevmglEKjYTHiFeyp70GOI8d30D7jkDEmP9fnT7KPs5H9eo9nKRDZb2kyULKsCW5WdSm4yPkKLmqfqcBj23MrrAPEsikj4QO
+  R5bdc52kSOJZYG1PgHZWjqFlPExTMmuP9Vl2tXQTCxdewqDD8Ccv5UkAXGn8MDOAwFCrQxvLhRfcf6hC0CfQHmFWE9Ra4eH8
+  ltMOWYrz7Z45tt5yexIJ1Bwz4792zTqc4i6FwQKfxLM55aZZGQBiZbgQgHJilHpFROhFLZgxMbyGTaVFk1wSSZ0X0Cxi4E7M
+  GmFl4JJ5BP8hbDVHDUTRQ5H0
+  """.replace("\n", "")
+
+test "a block that's removed takes the fewest passes that reach, and each is one copy"
+    with scenarios {
+  (removed, options, size, chunks, passes) = each(
+    (48, "--passes 8", 209, 5, 2),
+    (62, "--passes 2", 209, 5, 2),
+    (63, "--chunk-size 32 --passes 32", 360, 16, 3),
+  )
+
+  expect report_on(letters, letters[removed..], "-w 64 {options}")
+    == "patch size: {size} bytes in {chunks} chunks\n"
+      + "inserted literally: 0 of {600 - removed} bytes\npasses: {passes}\n"
+}
+
+test "if more passes don't reach or don't pay, the patch is the one without the option"
+    with scenarios {
+  (old_image, new_image, passes, size, inserted) = each(
+    (letters, letters[63..], 2, 633, 537),
+    (letters, letters[48..], 1, 648, 552),
+    (letters, "v2 {letters}", 8, 101, 3),
+    (letters[..140], letters[48..140], 8, 188, 92),
+  )
+
+  with_tool(() => {
+    write_file("old", old_image)
+    write_file("new", new_image)
+    report = "patch size: {size} bytes in 2 chunks\n"
+      + "inserted literally: {inserted} of {new_image.size} bytes\n"
+    expect run_command("old new -w 64 -o plain") == CommandResult { stdout: report }
+    expect run_command("old new -w 64 -o patch --passes {passes}")
+      == CommandResult { stdout: "{report}passes: 1\n" }
+    expect read_file_bytes("patch") == read_file_bytes("plain")
+  })
+}
+
+test "a wrong number of passes is named in the error" with scenarios {
+  with_tool(() => {
+    outcome = run_command("old old -w 64 -o patch --passes 33")
+    expect outcome.exit_code == 2 and outcome.stdout == "" and outcome.stderr.contains("passes")
+  })
+}
+
+test "whatever fails, the file holds the earlier patch or all of the passes" with scenarios {
+  with_tool(() => {
+    write_file("old", letters)
+    write_file("new", letters[48..])
+    check_all_or_nothing("old new -w 64 -o patch --passes 2")
+  })
+}
+
 // Makes a patch from `meant` to `new_image`. It has to update a device that holds `meant`, and one
 // that holds `other` has to refuse its header.
 fn expect_told_apart(meant: [u8], other: [u8], new_image: [u8]) {
@@ -288,6 +347,11 @@ test "a wrong command line changes no file" with scenarios {
     "old new -w 4294967296 -o patch",
     "old new -w 64 -o patch --chunk-size 31",
     "old new -w 64 -o patch --chunk-size 65536",
+    "old new -w 64 -o patch --passes 0",
+    "old new -w 64 -o patch --passes 33",
+    "old new -w 64 -o patch --passes -1",
+    "old new -w 64 -o patch --passes two",
+    "old new -w 64 -o patch --passes",
     "old new -w 64 -o old",
     "old new -w 64 -o ./new",
   )
