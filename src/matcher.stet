@@ -81,6 +81,9 @@ fn Matcher.best_at(edit self, update: Update, at: Size) -> Match? {
   // After a small edit, the old image usually carries on where it left off.
   var best: Match? = none
   keep_better(edit best, match_at(update, at, at + @last_shift))
+  if update.hints.get(update.hints.partition_point(it => it.at <= at) - 1) is some(hint) {
+    keep_better(edit best, match_at(update, at, at + hint.shift))
+  }
 
   has_tried_all = search_index(edit best, edit @by_short_key, update, at)
   if has_tried_all { return best }

@@ -56,6 +56,19 @@ test "the longest of several candidates is chosen" {
     == [Match { at: 0, length: 8, shift: 7 }]
 }
 
+test "a hint is followed only as far as it's true and in the window" (shift: i8) {
+  image = noise(300)
+  job = Update {
+    old_image: image,
+    new_image: image[40..],
+    window: 64,
+    hints: [update.Hint { at: 0, shift }],
+  }
+
+  var matcher = Matcher.new(job)
+  expect matcher.next(job, 0) is none
+}
+
 type NearShift = Int where 0 <= it < 512
 
 test "any table that has moved a little earlier is one match, in any window that reaches" (

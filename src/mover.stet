@@ -6,7 +6,7 @@
 import ./aligner { Piece }
 import ./framing { PassCount }
 import ./scanner { Reach }
-import ./update { Image, Update }
+import ./update { Hint, Image, Update }
 
 // The pieces that these passes are to bring within reach of their places.
 pub data Plan { pass_count: PassCount = 1, pieces: List<Piece> = [] }
@@ -30,16 +30,23 @@ pub fn Mover.new(update: Update, plan: Plan) -> Mover {
 pub fn Mover.next_pass(edit self) -> Update? {
   if @passes_left == 0 { return none }
   @passes_left -= 1
-  new_image = if @passes_left == 0 { copy @update.new_image } else { @slide_pieces() }
-  Update { old_image: replace(edit @image, new_image), new_image, window: @update.window }
+  (new_image, hints) = if @passes_left == 0 {
+    (copy @update.new_image, @pieces.map(piece => Hint { at: piece.at, shift: piece.shift }))
+  } else {
+    @slide_pieces()
+  }
+
+  Update { old_image: replace(edit @image, new_image), new_image, window: @update.window, hints }
 }
 
-// Returns the next image. No piece moves away from its place or past it, and that includes the one
-// at the end. So the image's size stays between the old one's and the new one's.
-fn Mover.slide_pieces(edit self) -> List<u8> {
+// Returns the next image, and where the pieces are in it. No piece moves away from its place or
+// past it, and that includes the one at the end. So the image's size stays between the old one's
+// and the new one's.
+fn Mover.slide_pieces(edit self) -> (List<u8>, List<Hint>) {
   now = Reach.of(@update.window, 1)
   later = Reach.of(@update.window, @passes_left)
   var read_to = @pieces[0].length, next = copy @image[..read_to], step = 0
+  var hints = [Hint { at: 0, shift: 0 }].list()
   for number in 1..@pieces.size {
     piece = @pieces[number]
     source = piece.at + piece.shift
@@ -49,23 +56,24 @@ fn Mover.slide_pieces(edit self) -> List<u8> {
     whole = step + removed.size - added.size
     next_step = choose_step(allowed_steps(piece.shift, now, later), step, whole)
     growth = step - next_step
-    if growth != 0 and next_step == whole {
-      next.extend(added)
-    } else if growth > 0 {
-      // The part that's added stays with the piece before it from now on.
-      next.extend(added[..growth])
-      @pieces[number - 1].length += growth
-      next.extend(removed)
+    (added_now, removed_now) = if growth != 0 and next_step == whole {
+      (added.size, removed.size)
     } else {
-      next.extend(removed[-growth..])
+      (max(growth, 0), max(-growth, 0))
     }
 
-    (read_to, step) = (source + piece.length, next_step)
-    next.extend(@image[source..read_to])
+    // What's added stays with the piece before it from now on.
+    next.extend(added[..added_now])
+    @pieces[number - 1].length += added_now
+
+    step = next_step
+    hints.push(Hint { at: next.size, shift: step })
+    next.extend(@image[read_to + removed_now..source + piece.length])
+    read_to = source + piece.length
     @pieces[number].shift -= step
   }
 
-  next
+  (next, hints)
 }
 
 // The lowest and highest part of a shift that this pass may take, so that it's in reach `now` and

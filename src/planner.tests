@@ -1,7 +1,7 @@
 import random
 import ./maker { Summary }
 import ./model { Images }
-import ./update { Window }
+import ./tables { Table }
 
 fn summary_of(job: Update, max_passes: PassCount, chunk_size: ChunkSize = 1024) -> Summary {
   maker.make(job, chunk_size, plan(job, chunk_size, max_passes), _ => {})
@@ -100,4 +100,18 @@ test "a little padding that has grown a lot gets the passes that spread it" {
   new_image = concat([code[3000..], List.filled(12_200, u8(0xff)), trailer])
   summary = summary_of(Update { old_image, new_image, window: 4096 }, 32)
   expect summary.pass_count == 6 and summary.patch_size < 1000
+}
+
+test "a table is one copy in each pass, even where the search alone would lose it" (
+  pattern: Table,
+) {
+  var rng = random.new(1)
+  image = concat([pattern.image(300_000), rng.bytes(1000)])
+  job = Update { old_image: image, new_image: image[120_000..], window: 100_000 }
+  chosen = Plan {
+    pass_count: 3,
+    pieces: [Piece { at: 0, length: 181_000, shift: 120_000, matched: 0 }],
+  }
+
+  expect patch_size(job, 1024, chosen) == 15 + 3 * (88 + 6 + 6)
 }

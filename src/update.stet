@@ -6,7 +6,11 @@ pub type Image = List<u8> where it.size <= max_image_size
 // How many bytes of the old image the device holds in RAM.
 pub type Window = Int where 1 <= it <= max_image_size
 
-pub data Update { old_image: Image, new_image: Image, window: Window }
+// From `at` on, the new image is likely to be the old one from `at + shift` on.
+pub data Hint { at: Size, shift: Int }
+
+// The hints are in order. They only help the search, and nothing relies on them.
+pub data Update { old_image: Image, new_image: Image, window: Window, hints: List<Hint> = [] }
 
 // The flash that a device needs. No image between passes may be larger.
 pub fn Update.larger_size(self) -> Int { max(@old_image.size, @new_image.size) }
