@@ -18,8 +18,9 @@ pub fn Piece.end(self) -> Int { @at + @length }
 
 // The pieces are in order in both images, and don't overlap in either.
 pub fn align(update: Update, reach: Reach) -> List<Piece> {
-  var pieces = List<Piece>()
-  for link in longest_chain(update, reach) {
+  var chain = longest_chain(update, reach), pieces = List<Piece>()
+  straighten(edit chain, update)
+  for link in chain {
     at = Int(link.at)
     if edit pieces.last() is some(last) and last.shift == link.source - at {
       last.length = at + 1 - last.at
@@ -45,9 +46,13 @@ fn longest_chain(update: Update, reach: Reach) -> List<Link> {
   scans = key_sizes.map(key_size => scanner.scan(update, reach, key_size))
   var links = List<Link>(), tips = List<Tip>()
   for at in 0..update.new_image.size by cell_size {
-    sources = scans.filter_map(matches => {
-      found = try matches.get(matches.partition_point(it => it.at + it.length <= at))
-      if found.at <= at { u32(at + found.shift) } else { none }
+    // Padding fits in many places, and mustn't push code out of the chain. `widen` takes it in.
+    if update.new_image[..at].ends_with(update.new_image[at..].first_items(cell_size)) { continue }
+
+    sources = scans.flat_map(matches => {
+      first = matches.partition_point(found => found.at + found.length <= at)
+      end = matches.partition_point(found => found.at <= at)
+      matches[first..end].map(found => u32(at + found.shift))
     })
 
     // The last source goes first, so that no chain gets the same cell twice.
@@ -76,6 +81,20 @@ fn longest_chain(update: Update, reach: Reach) -> List<Link> {
   chain
 }
 
+// Where bytes repeat, many chains are as long as the longest, and the one that's found takes the
+// earliest sources. That would ask for moves that nothing needs, so this gives each cell the shift
+// of the one after it, if it matches as well there. The sources only go up, so they stay in order.
+fn straighten(edit chain: [Link], update: Update) {
+  for number in reverse 1..chain.size {
+    (link, next) = (chain[number - 1], chain[number])
+    source = Int(next.source) - (next.at - link.at)
+    if source <= link.source { continue }
+    cell = update.new_image[link.at..][..cell_size]
+    shared = cell.common_prefix(update.old_image[link.source..])
+    if update.old_image[source..].starts_with(shared) { chain[number - 1].source = u32(source) }
+  }
+}
+
 // Gives the pieces the bytes on each side of them that still match, so that what's left between two
 // of them is just what was added or removed.
 fn widen(edit pieces: [Piece], update: Update) {
@@ -89,6 +108,7 @@ fn widen(edit pieces: [Piece], update: Update) {
     if number > 0 {
       size = added.common_prefix(removed).size
       pieces[number - 1].length += size
+      pieces[number - 1].matched += size
       (added, removed) = (added[size..], removed[size..])
     }
 
@@ -96,6 +116,7 @@ fn widen(edit pieces: [Piece], update: Update) {
       size = added.common_suffix(removed).size
       pieces[number].at -= size
       pieces[number].length += size
+      pieces[number].matched += size
     }
   }
 }

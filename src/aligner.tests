@@ -41,8 +41,8 @@ test "of two parts that changed places, the larger is kept" {
 }
 
 test "new padding that's like the padding at the end doesn't hide the code between them" {
-  (code, padding) = (noise(9000), List.filled(8000, u8(0xff)))
-  expect pieces_of(code + padding, padding + code) == [(8000, 9000, -8000)]
+  (code, padding) = (noise(9000), List.filled(each(8000, 20_000), u8(0xff)))
+  expect pieces_of(code + padding, padding + code) == [(padding.size, 9000, -padding.size)]
 }
 
 test "any table that has moved far is one piece" (pattern: Table) {
@@ -60,4 +60,26 @@ test "the pieces are in reach, and in order in both images" (images: Images, pas
   }
 
   expect old_end <= job.old_image.size and new_end <= job.new_image.size
+}
+
+test "specks in padding don't make up moves" {
+  var rng = random.new(u64(each(1..=4))), image = List<u8>()
+  for _ in 0..60 {
+    image.append(rng.bytes(1000) + List.filled(rng.below(5000), u8(0)))
+  }
+
+  var moved = copy image[150..]
+  for _ in 0..moved.size / 100 { moved[rng.below(moved.size)] = u8(rng.below(256)) }
+  expect pieces_of(image, moved).all(((_, _, shift)) => shift == 150)
+}
+
+test "in an image with many copies of the same code, a move needn't be to the nearest" {
+  bank = noise(10_000)
+  image = concat([bank, bank, bank, bank])
+  expect pieces_of(image, concat([
+    image[..11_000],
+    image[18_000..25_000],
+    noise(7000, seed: 2),
+    image[25_000..],
+  ])) == [(0, 11_000, 0), (11_000, 7000, 7000), (25_000, 15_000, 0)]
 }

@@ -17,7 +17,8 @@ pub fn Reach.of(window: Window, pass_count: Size) -> Reach {
 
 pub fn Reach.has(self, shift: Int) -> Bool { -@behind <= shift <= @ahead }
 
-// Returns matches of at least `key_size` bytes, in the new image's order and with no overlap there.
+// Returns matches of at least `key_size` bytes, in the new image's order. They don't overlap there,
+// except that bytes which the old image has in several places get a match for each.
 pub fn scan(update: Update, reach: Reach, key_size: Size) -> List<Match> {
   require key_size > 0
 
@@ -27,25 +28,41 @@ pub fn scan(update: Update, reach: Reach, key_size: Size) -> List<Match> {
     if at < matched_to { return }
 
     // The old image usually carries on near where it left off.
-    expected = at + shift
-    var longest = 0, best = expected
-    for source in places.around(hash, expected) {
-      if not reach.has(source - at) { continue }
-      length = update.new_image[at..].common_prefix(update.old_image[source..]).size
-      is_nearer = (source - expected).abs() < (best - expected).abs()
-      if length > longest or (length == longest and is_nearer) {
-        (longest, best) = (length, source)
-      }
-    }
+    longest = longest_matches(update, reach, at, places.around(hash, at + shift), key_size)
+    nearest = longest.min_by(found => (found.shift - shift).abs()) else return
+    matched_to = at + nearest.length
 
-    if longest >= key_size {
-      shift = best - at
-      matches.push(Match { at, length: longest, shift })
-      matched_to = at + longest
-    }
+    // Places that overlap the nearest are just more of the same padding.
+    matches.push(nearest)
+    matches.append(longest.filter(found => (found.shift - nearest.shift).abs() >= key_size))
+
+    // A short match may be chance, and mustn't lead the search astray.
+    if nearest.length >= 2 * key_size { shift = nearest.shift }
   })
 
   matches
+}
+
+fn longest_matches(
+  update: Update,
+  reach: Reach,
+  at: Size,
+  sources: [u32],
+  min_length: Size,
+) -> List<Match> {
+  var longest = List<Match>(), longest_length = min_length
+  for source in sources {
+    if not reach.has(source - at) { continue }
+    length = update.new_image[at..].common_prefix(update.old_image[source..]).size
+    if length > longest_length {
+      longest.clear()
+      longest_length = length
+    }
+
+    if length == longest_length { longest.push(Match { at, length, shift: source - at }) }
+  }
+
+  longest
 }
 
 // Passes on each position that has `key_size` bytes from it on, with a rolling hash of those bytes.

@@ -26,11 +26,14 @@ test "a move is found from its first byte, up to the reach and no further" {
   expect scan_between(image, noise(97, seed: 2) + image, 3, key_size) == []
 }
 
-test "of two places that match as well, the one that's nearer to the last match is chosen" {
+test "bytes that are in two places get a match for each, starting with the nearer to the last" {
   (first, twice) = (noise(100), noise(80, seed: 2))
   old_image = concat([twice, first, "removed", twice])
-  expect scan_between(old_image, first + twice, 32)
-    == [Match { at: 0, length: 100, shift: 80 }, Match { at: 100, length: 80, shift: 87 }]
+  expect scan_between(old_image, first + twice, 32) == [
+    Match { at: 0, length: 100, shift: 80 },
+    Match { at: 100, length: 80, shift: 87 },
+    Match { at: 100, length: 80, shift: -100 },
+  ]
 }
 
 type KeySize = Int where 1 <= it <= 40
@@ -41,10 +44,11 @@ test "the matches are true ones, in order, long enough and in reach" (
   key_size: KeySize,
 ) {
   (old_image, new_image) = (images.old_image(), images.new_image())
-  var end = 0
+  var start = 0, end = 0
   for found in scan_between(old_image, new_image, passes, key_size) {
-    expect found.at >= end and found.length >= key_size and Reach.of(64, passes).has(found.shift)
-    end = found.at + found.length
+    expect found.at >= end or (found.at, found.at + found.length) == (start, end)
+    expect found.length >= key_size and Reach.of(64, passes).has(found.shift)
+    (start, end) = (found.at, found.at + found.length)
     expect new_image[found.at..end] == old_image[found.at + found.shift..end + found.shift]
   }
 }
