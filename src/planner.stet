@@ -10,6 +10,9 @@ import ./update { Update }
 // About what a pass costs, for its header and a chunk of copies.
 const pass_cost = 100
 
+// A copy of fewer bytes saves next to nothing.
+const min_padding = 8
+
 // Returns the plan with the smallest patch, of a few that it tries. A tie goes to fewer passes.
 pub fn plan(update: Update, chunk_size: ChunkSize, max_passes: PassCount) -> Plan {
   claim result.pass_count <= max_passes
@@ -48,7 +51,17 @@ fn counts_to_try(update: Update, pieces: [Piece], max_passes: PassCount) -> List
 
 fn reached_by(update: Update, pieces: [Piece], pass_count: PassCount) -> Int {
   reach = Reach.of(update.window, pass_count)
-  pieces.sum(piece => if reach.has(piece.shift) { piece.matched } else { 0 })
+  moved = pieces.sum(piece => if reach.has(piece.shift) { piece.matched } else { 0 })
+  moved + min(padding_added(update), reach.behind)
+}
+
+// How much longer the new image is, if both end in the same padding. A pass can only copy that as
+// far beyond the end of its old image as the window reaches.
+fn padding_added(update: Update) -> Size {
+  ending = update.old_image.last_items(min_padding)
+  is_padding = ending.size == min_padding and ending.all(byte => byte == ending[0])
+  if not (is_padding and update.new_image.ends_with(ending)) { return 0 }
+  max(update.new_image.size - update.old_image.size, 0)
 }
 
 // The size of the file that maker.stet makes from a plan of several passes.

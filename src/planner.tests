@@ -115,3 +115,13 @@ test "a table is one copy in each pass, even where the search alone would lose i
 
   expect patch_size(job, 1024, chosen) == 15 + 3 * (88 + 6 + 6)
 }
+
+test "an image that's padded to a larger size gets the passes that spread its padding" {
+  var rng = random.new(1)
+  code = rng.bytes(30_000)
+  var old_image = copy code, new_image = rng.bytes(3000) + code
+  old_image.grow_to(32_768, 0xff)
+  new_image.grow_to(65_536, 0xff)
+  summary = summary_of(Update { old_image, new_image, window: 4096 }, 32)
+  expect (summary.pass_count, summary.inserted) == (16, 3000)
+}
