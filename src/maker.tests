@@ -4,6 +4,7 @@ import system { FakeDisk }
 import ./aligner
 import ./applier { Device }
 import ./model { Images }
+import ./padding
 import ./scanner { Reach }
 import ./tables { Change, Table }
 
@@ -126,8 +127,9 @@ test "each chunk is fed before it's written, and none is written after a wrong o
   expect written == last_good and Session.open.calls.size == 1
 }
 
-fn plan_for(job: Update, pass_count: framing.PassCount) -> Plan {
-  Plan { pass_count, pieces: aligner.align(job, Reach.of(job.window, pass_count)) }
+fn plan_for(job: Update, pass_count: framing.PassCount, has_seeds: Bool = false) -> Plan {
+  pieces = aligner.align(job, Reach.of(job.window, pass_count))
+  Plan { pass_count, pieces, seeded: if has_seeds { padding.added(job, pieces) } else { [] } }
 }
 
 type TinyWindow = Int where 1 <= it <= 100
@@ -137,10 +139,11 @@ test "any number of passes rebuilds the new image, on a device with just enough 
   window: TinyWindow,
   chunk_size: SmallChunk,
   pass_count: framing.PassCount,
+  has_seeds: Bool,
   spare: u8,
 ) {
   job = Update { old_image: images.old_image(), new_image: images.new_image(), window }
-  _ = make_and_replay(job, chunk_size, plan_for(job, pass_count))
+  _ = make_and_replay(job, chunk_size, plan_for(job, pass_count, has_seeds))
   device = Device {
     flash_size: u32(job.larger_size() + spare),
     window_size: u32(window + spare),

@@ -5,17 +5,22 @@
 // a window that reaches everything, so it's only split between passes if it has to be.
 import ./aligner { Piece }
 import ./framing { PassCount }
+import ./padding { Run }
 import ./scanner { Reach }
 import ./update { Hint, Image, Update }
 
-// The pieces that these passes are to bring within reach of their places.
-pub data Plan { pass_count: PassCount = 1, pieces: List<Piece> = [] }
+pub data Plan {
+  pass_count: PassCount = 1,
+  pieces: List<Piece> = [],  // to bring within reach of their places
+  seeded: List<Run> = [],    // padding that the last pass is to make from seeds
+}
 
 pub type Mover {
   pub readonly update: read Update,
   pub readonly image: Image,  // what the flash holds after the passes so far
   pub readonly passes_left: Size,
   pieces: List<Piece>,  // with shifts into `image`, and one at each end that starts out empty
+  seeded: List<Run>,
 }
 
 pub fn Mover.new(update: Update, plan: Plan) -> Mover {
@@ -23,7 +28,13 @@ pub fn Mover.new(update: Update, plan: Plan) -> Mover {
   first = Piece { at: 0, length: 0, shift: 0, matched: 0 }
   last = Piece { at: end, length: 0, shift: update.old_image.size - end, matched: 0 }
   pieces = [first] + plan.pieces + [last]
-  Mover { update, image: update.old_image, passes_left: plan.pass_count, pieces }
+  Mover {
+    update,
+    image: update.old_image,
+    passes_left: plan.pass_count,
+    pieces,
+    seeded: plan.seeded,
+  }
 }
 
 // Returns none once the new image has been written.
@@ -65,6 +76,9 @@ fn Mover.slide_pieces(edit self) -> (List<u8>, List<Hint>) {
     // What's added stays with the piece before it from now on.
     next.extend(added[..added_now])
     @pieces[number - 1].length += added_now
+    if not @seeded.is_empty() {
+      padding.leave_out(edit next, next.size - added_now, @image, @update.window)
+    }
 
     step = next_step
     hints.push(Hint { at: next.size, shift: step })
@@ -73,6 +87,7 @@ fn Mover.slide_pieces(edit self) -> (List<u8>, List<Hint>) {
     @pieces[number].shift -= step
   }
 
+  if @passes_left == 1 { padding.plant_seeds(edit next, @seeded, @update) }
   (next, hints)
 }
 

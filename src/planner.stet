@@ -4,6 +4,7 @@ import ./format
 import ./framing { ChunkSize, PassCount }
 import ./mover { Mover, Plan }
 import ./packer { Packer }
+import ./padding
 import ./scanner { Reach }
 import ./update { Update }
 
@@ -19,17 +20,23 @@ pub fn plan(update: Update, chunk_size: ChunkSize, max_passes: PassCount) -> Pla
 
   if max_passes == 1 { return Plan {} }
   pieces = aligner.align(update, Reach.of(update.window, max_passes))
-  var best = Plan {}, best_size: Size? = none
-  for pass_count in counts_to_try(update, pieces, max_passes) {
+  tries = counts_to_try(update, pieces, max_passes).map(pass_count => {
     reach = Reach.of(update.window, pass_count)
-    other = Plan { pass_count, pieces: pieces.filter(piece => reach.has(piece.shift)) }
-    size = patch_size(update, chunk_size, other)
-    size_to_beat = best_size else pass_size(update, chunk_size)
-    if size < size_to_beat { best = other }
-    best_size = min(size, size_to_beat)
+    Plan { pass_count, pieces: pieces.filter(piece => reach.has(piece.shift)) }
+  })
+
+  sizes = tries.map(it => patch_size(update, chunk_size, it))
+  chosen = sizes.find_min_by(size => size) else return Plan {}
+  var best = copy tries[chosen], best_size = sizes[chosen]
+
+  // Seeds only add to the cost of padding that has more of it nearby.
+  with_seeds = Plan { ..best, seeded: padding.added(update, best.pieces) }
+  if not with_seeds.seeded.is_empty() {
+    size = patch_size(update, chunk_size, with_seeds)
+    if size < best_size { (best, best_size) = (with_seeds, size) }
   }
 
-  best
+  if best_size < pass_size(update, chunk_size) { best } else { Plan {} }
 }
 
 // Only a count that's the fewest to reach something is worth a try. The last few bytes may not pay

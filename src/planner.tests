@@ -125,3 +125,19 @@ test "an image that's padded to a larger size gets the passes that spread its pa
   summary = summary_of(Update { old_image, new_image, window: 4096 }, 32)
   expect (summary.pass_count, summary.inserted) == (16, 3000)
 }
+
+test "new padding is nearly as cheap as it is to copy from padding far away" {
+  var rng = random.new(1)
+  (code, padding) = (rng.bytes(100_000), List.filled(30_000, u8(0xff)))
+  (window, size, passes) =
+    each((256, 3000, 24), (4096, 4000, 2), (4096, 6000, 3), (16_384, 20_000, 3))
+  place = each(0, 50_000)
+  block = rng.bytes(each(0, size / 2))
+  old_image = code + padding
+  new_image =
+    concat([code[..place], block, padding[..size - block.size], code[place..], padding[size..]])
+  summary = summary_of(Update { old_image, new_image, window }, 32)
+  far = summary_of(Update { old_image, new_image, window: 1 << 20 }, 1)
+  expect summary.pass_count == passes
+  expect summary.patch_size <= far.patch_size + far.patch_size / 10 + 500 * passes
+}
