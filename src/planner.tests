@@ -141,3 +141,71 @@ test "new padding is nearly as cheap as it is to copy from padding far away" {
   expect summary.pass_count == passes
   expect summary.patch_size <= far.patch_size + far.patch_size / 10 + 500 * passes
 }
+
+// Code whose edits keep its order. Most add or remove a few bytes, and some a large block.
+data Release {
+  seed: u64,
+  edit_count: u8,
+  has_new_addresses: Bool,
+  padding: u16?,
+  window: ReleaseWindow,
+}
+
+type ReleaseWindow = Int where 64 <= it <= 4096
+
+// Nothing moves further than `passes` reach.
+fn Release.update(self, passes: Int) -> Update {
+  var rng = random.new(@seed), new_image = List<u8>(), at = 0
+  var old_image = rng.bytes(60_000)
+  reach = passes * ((@window - 1) / 2)
+  for place in List.filled_by(@edit_count, _ => rng.below(old_image.size)).sorted() {
+    new_image.extend(old_image[at..max(place, at)])
+    at = max(place, at)
+    most = if rng.below(@edit_count) < 4 { reach } else { 40 }
+    (added, removed) = (rng.below(most) * rng.below(2), rng.below(most) * rng.below(2))
+    if at + removed <= old_image.size and (at + removed - new_image.size - added).abs() <= reach {
+      new_image.append(rng.bytes(added))
+      at += removed
+    }
+  }
+
+  new_image.extend(old_image[at..])
+  if @has_new_addresses {
+    for _ in 0..new_image.size / 50 { new_image[rng.below(new_image.size)] ^= 1 }
+  }
+
+  if @padding is some(spare) {
+    size = max(old_image.size, new_image.size) + spare
+    old_image.grow_to(size, 0xff)
+    new_image.grow_to(size, 0xff)
+  }
+
+  Update { old_image, new_image, window: @window }
+}
+
+type PassesNeeded = Int where 1 <= it <= 31
+
+test "with a pass to spare, a patch is within 10% and 500 bytes a pass of the largest window's" (
+  release: Release,
+  passes: PassesNeeded,
+) {
+  set_time_limit(120s)
+  job = release.update(passes)
+  summary = summary_of(job, passes + 1)
+  far = summary_of(Update { ..job, window: 1 << 20 }, 1)
+  expect summary.patch_size <= far.patch_size + far.patch_size / 10 + 500 * summary.pass_count
+}
+
+test "hundreds of small edits are each paid for once" {
+  var rng = random.new(1), short = List<u8>(), long = List<u8>()
+  for _ in 0..2000 {
+    kept = rng.bytes(100)
+    short.extend(kept)
+    long.append(kept + rng.bytes(5))
+  }
+
+  (old_image, new_image) = each((short, long), (long, short))
+  summary = summary_of(Update { old_image, new_image, window: 4096 }, 6)
+  far = summary_of(Update { old_image, new_image, window: 1 << 20 }, 1)
+  expect summary.pass_count == 5 and summary.patch_size <= far.patch_size + 500
+}
