@@ -22,11 +22,25 @@ try_patches() {
   done
 }
 
+# try_passes OLD NEW PASSES
+try_passes() {
+  "$PROGRAM" $1 $2 --window 33 --chunk-size 64 --passes 32 --out patch-$1 | grep -qx "passes: $3"
+  for spare in 0 7; do ./harness $1 $2 patch-$1 33 $spare; done
+}
+
+seq 1 150 > whole
+seq 19 150 > part
+
 # Each of these takes several seconds, so they run side by side. The header has two chunks of up to
 # 64 bytes, or four of up to 32.
 jobs=
 for sizes in '1 64' '17 64' '64 64' '4096 64' '64 32'; do
   try_patches $sizes &
+  jobs="$jobs $!"
+done
+
+for images in 'whole part' 'part whole'; do
+  try_passes $images 3 &
   jobs="$jobs $!"
 done
 

@@ -33,18 +33,12 @@ def name_of(image):
     return struct.pack("<I", len(image)) + hashlib.sha256(image).digest()
 
 
-# Returns how many bytes were inserted.
-def check(old, new, window):
-    Path("old").write_bytes(old)
-    Path("new").write_bytes(new)
-    report = subprocess.check_output([os.environ["PROGRAM"], "old", "new", "-w", str(window), "-o", "patch"])
-    patch = Path("patch").read_bytes()
-    header, *rest = payloads(patch)
-    assert header == struct.pack("<4sHI", b"WBP2", 1024, window) + name_of(old) + name_of(new)
-
+# Takes one pass's payloads. Returns the image that it writes, and how many bytes it inserts.
+def apply_pass(old, window, rest):
+    header = next(rest)
     image, inserted = bytearray(), 0
-    for payload in rest:
-        at = 0
+    while len(image) < struct.unpack_from("<I", header, 46)[0]:
+        payload, at = next(rest), 0
         while at < len(payload):
             tag, at = read_varint(payload, at)
             length = tag // 2
@@ -58,10 +52,38 @@ def check(old, new, window):
                 assert -window <= 2 * shift < window and 0 <= source <= len(old) - length
                 image += old[source : source + length]
 
-    assert image == new
+    assert header == struct.pack("<4sHI", b"WBP2", 1024, window) + name_of(old) + name_of(image)
+    return image, inserted
+
+
+# Returns how many bytes were inserted.
+def check(old, new, window, max_passes=None, passes=1, seconds=None):
+    Path("old").write_bytes(old)
+    Path("new").write_bytes(new)
+    command = [os.environ["PROGRAM"], "old", "new", "-w", str(window), "-o", "patch"]
+    if max_passes:
+        command += ["--passes", str(max_passes)]
+    before = os.times().children_user
+    report = subprocess.check_output(command)
+    assert seconds is None or os.times().children_user - before < seconds
+
+    patch = Path("patch").read_bytes()
+    chunks = list(payloads(patch))
+    rest, larger_size = iter(chunks), max(len(old), len(new))
+    if passes > 1:
+        assert next(rest) == struct.pack("<4sBI", b"WBPM", passes, larger_size)
+
+    image, inserted = old, 0
+    for _ in range(passes):
+        image, more = apply_pass(image, window, rest)
+        inserted += more
+        assert len(image) <= larger_size
+
+    assert image == new and next(rest, None) is None
     assert report.decode() == (
-        f"patch size: {len(patch)} bytes in {len(rest) + 1} chunks\n"
+        f"patch size: {len(patch)} bytes in {len(chunks)} chunks\n"
         f"inserted literally: {inserted} of {len(new)} bytes\n"
+        + (f"passes: {passes}\n" if max_passes else "")
     )
     return inserted
 
@@ -79,6 +101,11 @@ new = rng.randbytes(2000) + moved
 assert check(old, new, 4096) == 2000 + len(changed)
 assert check(old, new, 0xFFFF_FFFF) == 2000 + len(changed)
 assert check(old, new, 2048) > 0.999 * len(new)
+
+# A build of 1 MiB takes under 10 seconds of the processor's time, even in 32 passes.
+build = old[: 1 << 20]
+assert check(build, moved[32 * 2047 : 1 << 20], 4096, max_passes=32, passes=32, seconds=10) < 10_000
+assert check(build, rng.randbytes(6000) + build, 4096, max_passes=8, passes=3, seconds=10) == 6000
 
 # The slowest kind of input that we know of: every candidate in the window matches, but only briefly.
 size = 2 << 20
