@@ -14,6 +14,22 @@ claim never uses files except [files.read, checker.save]
 claim never uses checker.save except [save_patch]
 claim never uses save_patch except [run]
 
+// Each `send` feeds the applier one chunk. The file is given that chunk, once, and only after the
+// applier has taken it. A `send` doesn't count its chunk, and so can't succeed, until it has been.
+claim never uses Session.feed except [maker.Sender.send]
+
+claim before checker.append(bytes, _) inside maker.Sender.send {
+  checker.append never called and last Session.feed(_, chunk) returned _ and chunk == bytes
+}
+
+claim before maker.Summary.count(_, _) inside maker.Sender.send { checker.append returned _ }
+
+// The file is given a chunk only if the applier's output so far in that pass matches the pass's
+// image.
+claim before checker.append(_, _) inside maker.Sender.send_opening, maker.Sender.send_pass {
+  last checker.Checker.confirm(_, _, image) returned _ and applier.output().is_prefix_of(image)
+}
+
 // Makes a patch that updates the image OLD to NEW in place, on a device that holds only a window of
 // OLD in RAM.
 data Options {
@@ -63,11 +79,7 @@ fn run(options: Options) {
   claim save_patch.calls.size <= 1
   claim if succeeds {
     any save_patch(_, update, _, _) returned summary {
-      noun = if summary.chunk_count == 1 { "chunk" } else { "chunks" }
-      io.printed()
-        == "patch size: {summary.patch_size} bytes in {summary.chunk_count} {noun}\n".bytes
-          + "inserted literally: {summary.inserted} of {update.new_image.size} bytes\n".bytes
-          + if options.passes is none { [] } else { "passes: {summary.pass_count}\n".bytes }
+      io.printed() == report(summary, update.new_image.size, options.passes is not none)
     }
   }
 
@@ -82,28 +94,28 @@ fn run(options: Options) {
   update = Update { old_image, new_image, window: options.window }
 
   summary = save_patch(out, update, options.chunk_size, options.passes else 1)
+  print_report(summary, update.new_image.size, options.passes is not none)
+}
+
+spec fn report(summary: Summary, new_size: Size, shows_passes: Bool) -> [u8] {
+  noun = if summary.chunk_count == 1 { "chunk" } else { "chunks" }
+  "patch size: {summary.patch_size} bytes in {summary.chunk_count} {noun}\n".bytes
+    + "inserted literally: {summary.inserted} of {new_size} bytes\n".bytes
+    + if shows_passes { "passes: {summary.pass_count}\n".bytes } else { [] }
+}
+
+fn print_report(summary: Summary, new_size: Size, shows_passes: Bool) {
+  claim io.printed() == report(summary, new_size, shows_passes)
+
   chunks = if summary.chunk_count == 1 { "chunk" } else { "chunks" }
   Console.print("patch size: {summary.patch_size} bytes in {summary.chunk_count} {chunks}")
-  Console.print("inserted literally: {summary.inserted} of {update.new_image.size} bytes")
-  if options.passes is not none { Console.print("passes: {summary.pass_count}") }
+  Console.print("inserted literally: {summary.inserted} of {new_size} bytes")
+  if shows_passes { Console.print("passes: {summary.pass_count}") }
 }
 
 fn save_patch(out: Path, update: Update, chunk_size: ChunkSize, max_passes: PassCount) -> Summary {
-  // The file is given a chunk only if it's the latest that the applier took, all the earlier ones
-  // have been given once, and the applier's output so far matches the new image.
-  claim before checker.append(bytes, _) {
-    checker.append.calls.size == Session.feed.calls.size - 1
-      and last Session.feed(_, chunk) returned _
-      and chunk == bytes
-      and applier.output().is_prefix_of(update.new_image)
-  }
-
-  // None is left out, so the bytes that are saved are `applier.fed()`.
-  claim if succeeds {
-    checker.append.calls.size == Session.feed.calls.size
-      and checker.append never failed
-      and io.save_with returned _
-  }
+  // No chunk is left out, so the bytes that are saved are `applier.fed()`.
+  claim if succeeds { maker.Sender.send never failed and io.save_with returned _ }
 
   // Those bytes turn the old image into exactly the new one, and the summary is true of them.
   claim if succeeds { result.describes(applier.fed(), update, chunk_size) }

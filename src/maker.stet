@@ -2,7 +2,7 @@
 import ./applier { Session }
 import ./checker { Checker, ConfirmedChunk }
 import ./format { Pass, Patch }
-import ./framing { ChunkSize, Framer }
+import ./framing { ChunkSize, Framer, PassCount }
 import ./meaning
 import ./mover { Mover, Plan }
 import ./packer { Packer }
@@ -35,10 +35,14 @@ pub fn make<E>(
   claim if succeeds { result.describes(applier.fed(), update, chunk_size) }
   claim if succeeds { result.chunk_count == Session.feed.calls.size }
   claim if succeeds { result.pass_count == plan.pass_count }
+  claim if succeeds { Sender.send never failed } except [write]
 
   // One applier gets all of the chunks, and ends with the new image.
   claim Session.open.calls.size <= 1 except [write]
-  claim before Checker.confirm(_, chunk, _) { chunk.size <= chunk_size } except [write]
+  claim before Checker.confirm(_, chunk, image) {
+    chunk.size <= chunk_size and (plan.pass_count > 1 or image == update.new_image)
+  } except [write]
+
   claim if succeeds {
     any Session.finish(_) returned image { image == update.new_image }
   } except [write]
@@ -47,9 +51,20 @@ pub fn make<E>(
   if plan.pass_count == 1 {
     sender.send_pass(update, chunk_size, write)
   } else {
-    write(sender.send(framing.opening(update, plan.pass_count), []))
+    sender.send_opening(update, chunk_size, plan.pass_count, write)
     var mover = Mover.new(update, plan)
-    while mover.next_pass() is some(pass) { sender.send_pass(pass, chunk_size, write) }
+    while mover.next_pass() is some(pass) {
+      // What has been sent reads as the opening chunk and the passes so far.
+      invariant sender.sent == applier.fed() and sender.is_between_passes(chunk_size)
+      invariant sender.summary.chunk_count == Session.feed.calls.size
+      invariant format.is_opening(sender.patch.opening, update, plan.pass_count)
+      invariant Sender.send never failed
+      invariant mover.update == update
+      invariant sender.patch.passes.size + mover.passes_left == plan.pass_count
+      invariant format.image_after(sender.patch.passes, update, chunk_size) == mover.image
+
+      sender.send_pass(pass, chunk_size, write)
+    }
   }
 
   Sender { checker, summary, .. } = take sender
@@ -72,12 +87,67 @@ spec fn Sender.is_in_step(self) -> Bool {
     and @summary.chunk_count == @patch.chunk_count
 }
 
+spec fn Sender.is_between_passes(self, chunk_size: Int) -> Bool {
+  @is_in_step()
+    and @patch.current == Pass {}
+    and @patch.largest_chunk <= chunk_size
+    and @checker.matched == 0
+    and @summary.inserted == @patch.literal_size()
+    and @summary.pass_count == @patch.passes.size
+}
+
+fn Sender.send_opening<E>(
+  edit self,
+  update: Update,
+  chunk_size: ChunkSize,
+  pass_count: PassCount,
+  write: fn(ConfirmedChunk) fails E,
+) {
+  proved require @is_between_passes(chunk_size) and @sent == [] and pass_count > 1
+
+  claim before Checker.confirm(_, chunk, image) {
+    chunk.size <= chunk_size and image == []
+  } except [write]
+
+  claim if succeeds { @sent == applier.fed() and @is_between_passes(chunk_size) }
+  claim if succeeds { @summary.chunk_count == Session.feed.calls.size }
+  claim if succeeds {
+    format.is_opening(@patch.opening, update, pass_count) and @patch.passes == []
+  }
+
+  @send(framing.opening(update, pass_count), [], write)
+}
+
 fn Sender.send_pass<E>(
   edit self,
   pass: Update,
   chunk_size: ChunkSize,
   write: fn(ConfirmedChunk) fails E,
 ) {
+  proved require @is_between_passes(chunk_size)
+
+  claim if succeeds { Sender.send never failed } except [write]
+  claim before Checker.confirm(_, chunk, image) {
+    chunk.size <= chunk_size and image == pass.new_image
+  } except [write]
+
+  claim if succeeds {
+    @sent == old @sent + applier.fed() and @is_between_passes(chunk_size)
+  }
+
+  claim if succeeds {
+    @summary.chunk_count == old @summary.chunk_count + Session.feed.calls.size
+  }
+
+  // A device reads one more pass, which turns this pass's old image into its new one.
+  claim if succeeds {
+    @patch.passes.last() is some(added)
+      and @patch.passes == old @patch.passes + [added]
+      and @patch.opening == old @patch.opening
+      and format.is_header(added.header, pass.old_image, pass.new_image, pass.window, chunk_size)
+      and meaning.applied(pass.old_image, pass.window, added.operations) == pass.new_image
+  }
+
   header = framing.header(pass, chunk_size)
   room = chunk_size - framing.overhead
   var header_sent = 0
@@ -85,17 +155,18 @@ fn Sender.send_pass<E>(
     // What has been sent reads as the start of the header.
     invariant @sent == old @sent + applier.fed() and @is_in_step()
     invariant @has_added(old @patch, Pass { header: header[..header_sent] })
+    invariant header_sent == 0 or @patch.chunk_count > 0
     invariant @patch.largest_chunk <= chunk_size
     invariant @summary.chunk_count == old @summary.chunk_count + Session.feed.calls.size
+    invariant @summary.inserted == old @summary.inserted
+      and @summary.pass_count == old @summary.pass_count
+    invariant @checker.matched <= pass.new_image.size
     invariant applier.output() == pass.new_image[..@checker.matched]
+    invariant Sender.send never failed
 
     piece = header[header_sent..].first_items(room)
-    chunk = @send(piece, pass.new_image)
+    @send(piece, pass.new_image, write)
     header_sent += piece.size
-
-    // save_patch in main.stet claims this of each chunk that's written.
-    prove applier.output() == pass.new_image[..@checker.matched]
-    write(chunk)
   }
 
   var packer = Packer.new(pass)
@@ -103,15 +174,16 @@ fn Sender.send_pass<E>(
     // What has been sent reads as the header and the operations packed so far.
     invariant @sent == old @sent + applier.fed() and @is_in_step()
     invariant @has_added(old @patch, Pass { header, operations: packer.packed })
+    invariant packer.update == pass and @patch.chunk_count > 0
     invariant @patch.largest_chunk <= chunk_size
     invariant @summary.chunk_count == old @summary.chunk_count + Session.feed.calls.size
+    invariant @summary.inserted == old @summary.inserted
+      and @summary.pass_count == old @summary.pass_count
+    invariant @checker.matched <= pass.new_image.size
     invariant applier.output() == pass.new_image[..@checker.matched]
+    invariant Sender.send never failed
 
-    chunk = @send(payload, pass.new_image)
-
-    // save_patch in main.stet claims this of each chunk that's written.
-    prove applier.output() == pass.new_image[..@checker.matched]
-    write(chunk)
+    @send(payload, pass.new_image, write)
   }
 
   @checker.end_pass(pass.new_image)
@@ -130,15 +202,24 @@ spec fn Sender.has_added(self, start: Patch, pass: Pass) -> Bool {
 }
 
 // `image` is the one that the payload's pass is to write.
-fn Sender.send(edit self, payload: [u8], image: [u8]) -> ConfirmedChunk {
+fn Sender.send<E>(edit self, payload: [u8], image: [u8], write: fn(ConfirmedChunk) fails E) {
   proved require @is_in_step()
   proved require @patch.with_chunk(payload, 0) is not none
 
-  claim before Checker.confirm(_, chunk, _) { chunk.size == payload.size + framing.overhead }
-  claim Session.feed.calls.size == 1
+  claim before Checker.confirm(_, chunk, _) {
+    chunk.size == payload.size + framing.overhead
+  } except [write]
+
+  claim before Checker.confirm(_, _, expected) { expected == image } except [write]
+  claim Session.feed.calls.size == 1 except [write]
   claim if succeeds {
-    checker.was_last_taken(result)
-      and @sent == old @sent + applier.fed()
+    Summary.count called and old @checker.matched <= @checker.matched <= image.size
+  }
+
+  claim @summary.inserted == old @summary.inserted
+    and @summary.pass_count == old @summary.pass_count
+  claim if succeeds {
+    @sent == old @sent + applier.fed()
       and applier.output() == image[old @checker.matched..@checker.matched]
   }
 
@@ -148,10 +229,14 @@ fn Sender.send(edit self, payload: [u8], image: [u8]) -> ConfirmedChunk {
 
   chunk = @framer.frame(payload)
   confirmed = @checker.confirm(chunk, image)
-  @summary.patch_size += chunk.size
-  @summary.chunk_count += 1
+  write(confirmed)
+  @summary.count(chunk)
   proof format.reads_one_more_chunk(@sent, chunk)
   @sent = proof_only(@sent + chunk)
   @patch = proof_only(format.patch_in(@sent) else @patch)
-  confirmed
+}
+
+fn Summary.count(edit self, chunk: [u8]) {
+  @patch_size += chunk.size
+  @chunk_count += 1
 }

@@ -22,8 +22,21 @@ pub type Mover {
   pieces: List<Piece>,  // with shifts into `image`, and one at each end that starts out empty
   seeded: List<Run>,
 }
+  claim @image.size <= @update.larger_size()
+  claim if @passes_left == 0 { @image == @update.new_image } else { @ends_with_image() }
+
+// Whether the last piece is the empty one, at the end of both images.
+spec fn Mover.ends_with_image(self) -> Bool {
+  @pieces.size >= 2
+    and @pieces[@pieces.size - 1].length == 0
+    and @pieces[@pieces.size - 1].at == @update.new_image.size
+    and @pieces[@pieces.size - 1].shift == @image.size - @update.new_image.size
+}
 
 pub fn Mover.new(update: Update, plan: Plan) -> Mover {
+  claim result.update == update and result.image == update.old_image
+  claim result.passes_left == plan.pass_count
+
   end = update.new_image.size
   first = Piece { at: 0, length: 0, shift: 0, matched: 0 }
   last = Piece { at: end, length: 0, shift: update.old_image.size - end, matched: 0 }
@@ -39,26 +52,51 @@ pub fn Mover.new(update: Update, plan: Plan) -> Mover {
 
 // Returns none once the new image has been written.
 pub fn Mover.next_pass(edit self) -> Update? {
-  if @passes_left == 0 { return none }
-  @passes_left -= 1
-  (new_image, hints) = if @passes_left == 0 {
-    (copy @update.new_image, @pieces.map(piece => Hint { at: piece.at, shift: piece.shift }))
-  } else {
-    @slide_pieces()
+  claim @update == old @update
+  claim (result is none) == (old @passes_left == 0)
+  claim @passes_left == max(old @passes_left - 1, 0)
+  claim if result is some(pass) {
+    pass.old_image == old @image and pass.new_image == @image and pass.window == @update.window
   }
 
-  Update { old_image: replace(edit @image, new_image), new_image, window: @update.window, hints }
+  if @passes_left == 0 { return none }
+  old_image = copy @image
+  hints = if @passes_left == 1 { @finish() } else { @slide_pieces() }
+  Update { old_image, new_image: @image, window: @update.window, hints }
 }
 
-// Returns the next image, and where the pieces are in it. No piece moves away from its place or
+// Makes the last pass, and returns where the pieces are.
+fn Mover.finish(edit self) -> List<Hint> {
+  (@image, @passes_left) = (@update.new_image, 0)
+  @pieces.map(piece => Hint { at: piece.at, shift: piece.shift })
+}
+
+// Makes an earlier pass, and returns where the pieces are. No piece moves away from its place or
 // past it, and that includes the one at the end. So the image's size stays between the old one's
 // and the new one's.
-fn Mover.slide_pieces(edit self) -> (List<u8>, List<Hint>) {
+fn Mover.slide_pieces(edit self) -> List<Hint> {
+  require @passes_left > 1
+
+  claim @update == old @update and @passes_left == old @passes_left - 1
+
   now = Reach.of(@update.window, 1)
-  later = Reach.of(@update.window, @passes_left)
+  later = Reach.of(@update.window, @passes_left - 1)
   var read_to = @pieces[0].length, next = copy @image[..read_to], step = 0
   var hints = [Hint { at: 0, shift: 0 }].list()
   for number in 1..@pieces.size {
+    invariant next.size + step == read_to
+    invariant @pieces.size == old @pieces.size
+    invariant if number < @pieces.size {
+      @pieces[@pieces.size - 1] == (old @pieces)[@pieces.size - 1]
+    } else {
+      read_to == @image.size
+        and min(@image.size - @update.new_image.size, 0)
+          <= step
+          <= max(@image.size - @update.new_image.size, 0)
+        and @pieces[@pieces.size - 1]
+          == Piece { ..(old @pieces)[@pieces.size - 1], shift: next.size - @update.new_image.size }
+    }
+
     piece = @pieces[number]
     source = piece.at + piece.shift
     removed = @image[read_to..source]
@@ -87,8 +125,10 @@ fn Mover.slide_pieces(edit self) -> (List<u8>, List<Hint>) {
     @pieces[number].shift -= step
   }
 
-  if @passes_left == 1 { padding.plant_seeds(edit next, @seeded, @update) }
-  (next, hints)
+  if @passes_left == 2 { padding.plant_seeds(edit next, @seeded, @update) }
+  @image = next
+  @passes_left -= 1
+  hints
 }
 
 // The lowest and highest part of a shift that this pass may take, so that it's in reach `now` and

@@ -43,8 +43,12 @@ pub fn plan(update: Update, chunk_size: ChunkSize, max_passes: PassCount) -> Pla
 // for their passes, so one try is the count that seems to save most. The other reaches everything,
 // since a short piece of padding can save much more than its size.
 fn counts_to_try(update: Update, pieces: [Piece], max_passes: PassCount) -> List<PassCount> {
+  claim every count in result { count <= max_passes }
+
   var tries = List<(PassCount, Int)>(), reached = reached_by(update, pieces, 1)
   for count in 2..=max_passes {
+    invariant every it in tries { it.0 <= max_passes }
+
     more = reached_by(update, pieces, count)
     if more > reached { tries.push((count, more - count * pass_cost)) }
     reached = more
