@@ -2,6 +2,7 @@
 
 ## Open questions
 - Is a block that's added "out of order" if the old image has the same bytes somewhere else, as with a second copy of a function? We take it that it is. A window that reaches everything copies it from there, and passes don't, so it doesn't count toward the limit of 10% plus 500 bytes a pass.
+- Which rule wins if a block of new padding is small enough for one pass? A second pass could make the patch smaller, and only then is it sure to meet that limit. We keep to the fewest passes that reach, which spares the flash.
 
 ## Rules that must always hold
 1. A copy never reads outside the image that its pass starts from, or outside the window around the byte that's being written.
@@ -26,4 +27,4 @@
 - If the new image is shorter than the old one, a patch of one pass leaves the flash after its end as it was. Several passes may change it, as far as the old image's end.
 - The firmware is told once when each pass has ended, the last or only one too. If its driver then fails, that's a failure of the flash.
 - An opening chunk that isn't the first chunk, or whose payload doesn't have 9 bytes, is a bad header. A pass after the last is refused as a bad operation.
-- The checksums and digests catch accidents, and not forgery. A patch isn't signed.
+- The checksums and digests catch accidents, and not forgery. A patch isn't signed. So one whose count of passes was lowered, and whose checksums were then made again, is a valid patch to an image between passes.

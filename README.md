@@ -1,5 +1,5 @@
 # patchmaker
-Makes a patch for a device that updates its firmware in place, and holds only a small window of the old image in RAM. Each chunk is fed to the devices' own C applier as it's made, and is kept only if the applier's output so far matches the new image.
+Makes a patch for a device that updates its firmware in place, and holds only a small window of the old image in RAM. Each chunk is fed to the devices' own C applier as it's made, and is kept only if the applier's output so far matches the new image. With `--passes`, the device may rewrite its flash several times, to move code further than the window reaches.
 
 ## Running it
 Build it with `stet build`, which needs a C compiler. Keep tmp/main.foreign beside tmp/main.
@@ -13,12 +13,13 @@ That prints:
     patch size: 116 bytes in 2 chunks
     inserted literally: 13 of 108903 bytes
 
-- `--window` is how many old bytes the device holds. That's all of its RAM for them. Half of them, rounded down, are behind the byte that's being written, so a window of 4096 reaches 2048 bytes back and 2047 ahead. It moves with each byte, so a copy may be longer than the window. Anything that has moved further than the window reaches is inserted literally.
+- `--window` is how many old bytes the device holds. That's all of its RAM for them. Half of them, rounded down, are behind the byte that's being written, so a window of 4096 reaches 2048 bytes back and 2047 ahead. It moves with each byte, so a copy may be longer than the window. In one pass, anything that has moved further than the window reaches is inserted literally.
 - `--chunk-size` is the largest chunk that the device can receive, from 32 to 65535 bytes. It's 1024 by default.
+- `--passes` is the most passes that the device may make, from 1 to 32. Each reaches as far as the window does, so three at 4096 move code 6144 bytes later or 6141 earlier. Several are used only if the patch is then smaller, and otherwise it's the same patch as without the option. The report gets a third line, such as `passes: 3`, and its first two count the whole file.
 - It exits with 1 if a file can't be read or written, 2 for a wrong command line, and 3 if the applier doesn't confirm the patch. The patch file is replaced only by a whole patch.
 - The report is printed after the patch is saved. If it can't be written, the patch stays, and the exit code is 101, or 141 for a closed pipe.
 
-The applier is in device/. It's C89 with `<stdint.h>`, and uses no heap and no library. device/patch_applier.h says how firmware calls it.
+The applier is in device/. It's C89 with `<stdint.h>`, and uses no heap and no library. device/patch_applier.h says how firmware calls it. A driver that collects pages has to set `end_pass`, and write its last page there, before it's sent a patch of several passes.
 
 An update that's cut off can't be resumed or started again, since it's made in place and the window is in RAM. Once it has changed the flash, the device needs a whole image.
 
@@ -28,13 +29,16 @@ A patch is its chunks, end to end. Fixed-size numbers are little-endian, and var
 | Part | Its bytes |
 |-|-|
 | A chunk | The payload's size (2), the payload, and the CRC-32 of all the sizes and payloads so far (4) |
-| The header | 82 bytes: `WBP2`, the chunk size (2), the window (4), the old image's size (4) and SHA-256 (32), and the new image's |
-| The first payloads | The header, cut into as few chunks as hold it, each full but the last |
-| Any later payload | Whole operations, which write the new image from its start |
+| The opening chunk's payload, only if there are several passes | 9 bytes: `WBPM`, the number of passes (1), and the larger of the old and new images' sizes (4) |
+| A pass's header | 82 bytes: `WBP2`, the chunk size (2), the window (4), the old image's size (4) and SHA-256 (32), and the new image's |
+| A pass's first payloads | The header, cut into as few chunks as hold it, each full but the last |
+| Its later payloads | Whole operations, which write the new image from its start. The pass ends when that's whole |
 | An insert | The varint `2 × length`, and then that many bytes |
 | A copy | The varint `2 × length + 1`, and then `shift` as a zigzag varint |
 
 A device writes nothing until it has the whole header, and has found that its flash begins with the old image. `patch_finish` passes only if the flash then begins with the new one. Both go by the SHA-256 of the whole file, whose bytes are in the order that `sha256sum` prints. A `WBP1` patch is refused as a bad header.
+
+With several passes, each is an update from the image that's in flash to the next, and those are the old and new images of its header and its copies. The checksums run on through the whole file. A device refuses the opening chunk if it has less flash than that names. It's a bad header if the count isn't from 2 to 32, or a pass names a larger image than the opening chunk, or another window or chunk size than the first pass. `patch_finish` says that the update is incomplete until the last pass is whole.
 
 A copy writes old byte `p + shift` at each position `p`. It needs `-window <= 2 × shift < window`.
 
@@ -45,18 +49,27 @@ The search is greedy, so a patch may not be the smallest possible.
 - Further away, it tries the 128 places furthest ahead that begin with the same 4 bytes. If there are more, it also tries 128 that begin with the same 64, within 32 KiB. That finds a table of random flags, of up to four bytes each, wherever it has moved in a window of up to 65536.
 - So it can miss a longer move where even 64 bytes look alike, as in long runs of one value, or where it already has a match of 512 bytes. There, and in a window of over 65536, a larger window can still give a larger patch.
 
+With `--passes`:
+- One block that's added or removed takes the fewest passes that reach.
+- If the code keeps its order, and the passes reach it with one to spare, the patch is at most 10%, plus 500 bytes a pass, larger than with a window that reaches everything. That includes several edits, moves both ways, changed addresses and padded images.
+- Code that changed its order isn't moved. Of two parts that changed places, the larger is. The other is inserted, unless it happens to be in the window. So are added bytes that the old image has only somewhere else, such as a second copy of a function.
+- Padding that grows has to be in reach too, as if its far end had moved. New padding of one byte value, with none near it, is copied from a few bytes that an earlier pass plants. But if one pass reaches everything else, it's inserted, and in a window of over 16384 it costs more than 500 bytes a pass.
+- A move is found by stretches of 8 bytes or more that haven't changed. It can be missed in a table of a few values that has also changed all through. The worst that we've seen was 2.4 times the largest window's patch.
+- A build of 1 MiB takes about a second, and the slowest images of that size that we know of take five. `slow/passes.py` times those.
+
 ## What's proved
 The proofs go by a description of a device, which is separate from the code that makes a patch. src/format.stet says how it reads the bytes, and src/meaning.stet what the operations do.
 
 When a run succeeds:
 - The bytes that are saved to `--out` are the chunks that the applier took, each once and in order, and nothing else.
 - Those bytes turn the old image into exactly the new one. The images, the window and the chunk size are the ones that were read from the command line.
-- Every byte that a copy reads is in the old image, and in the window as it is when that byte is written.
-- Every field of the header is right, and so are where it's cut and each chunk's size and checksum. No chunk is larger than the chunk size, no operation is split between chunks, and no varint has over five bytes.
-- The report gives the size of those bytes, the number of chunks, and how many bytes the inserts hold.
+- Each pass starts from the image that the one before wrote, and none writes beyond the larger of the old and new images. There are no more passes than `--passes` allows, and just one without it.
+- Every byte that a copy reads is in its pass's old image, and in the window as it is when that byte is written.
+- There's an opening chunk just if there are several passes. Every field of it and of each header is right, and so are where a header is cut and each chunk's size and checksum. No chunk is larger than the chunk size, no operation is split between chunks, and no varint has over five bytes.
+- The report gives the size of those bytes, the number of chunks, how many bytes the inserts hold and, with `--passes`, the number of passes.
 
 In every run:
-- A chunk is passed on to be saved only after the applier has taken it, and only if the applier's output so far matches the new image. A patch uses one applier.
+- A chunk is passed on to be saved only after the applier has taken it, and only if the applier's output so far in that pass matches the pass's image. With one pass, that's the new image. A patch uses one applier.
 - Nothing is saved until the system has said that `--out` is neither of the images.
 - Once the command line is accepted, `main` returns 0 only if the patch was saved.
 - The compiler checks that only src/checker.stet can seal or open a chunk, and that the only way to write a file is its `save`, which takes sealed chunks.
@@ -70,13 +83,15 @@ Where the proofs stop:
 - They don't say that a run succeeds, or that it ends.
 
 ## What's checked on every run
-The C applier's output is compared with the new image after each chunk, and its flash is compared again at the end.
+The C applier's output is compared with its pass's image after each chunk, and its flash is compared with the new image at the end.
 
 ## What's only tested
 - That valid images get a patch, and that the file on the disk applies. Two separate readers of the format apply the saved patches.
 - That the C decoder reads what the proved one does. It's tried on each side of where a length or a shift gains a byte, up to five, and on generated input. One patch with five-byte numbers goes through the built program.
-- That a patch works on a device with more window, chunk or flash than it names, and that the flash after the new image is left alone.
+- That a patch works on a device with more window, chunk or flash than it names, and that the flash after the new image, or with several passes after the larger image, is left alone.
 - That a kill, a power loss or a failing disk leaves the earlier patch file or the whole new one. That a link to an image, a pipe and an image that's too large are refused, and the exit codes.
 - That the applier writes nothing for the wrong old image, and doesn't pass a wrong new one, even if its CRC-32 is right. Its SHA-256 is compared with Stet's on every run, and Stet's with Python's in a test.
+- That the applier doesn't pass an image from between passes, refuses a patch that it has no room for at the opening chunk, and refuses the bad headers above and any further pass. That it works with a driver that collects pages.
+- That allowing passes never gives a larger patch than one pass does. The command packs both ways and compares their sizes, and a test compares those with the files'. That a patch of one pass is the same with the option as without.
 - That a chunk that's damaged, out of order or refused for any other reason changes nothing, and that the applier stays in its buffers when it's given hostile chunks or its flash fails.
-- That the matches are good ones, and all that's said above of a patch's size. The limit of twice is tried on drawn tables of two values, with drawn edits.
+- That the matches are good ones, and all that's said above of a patch's size. The limit of twice is tried on drawn tables of two values, with drawn edits, and the limit of 10% on drawn releases.
