@@ -85,7 +85,6 @@ fn Mover.slide_pieces(edit self) -> List<Hint> {
   var hints = [Hint { at: 0, shift: 0 }].list()
   for number in 1..@pieces.size {
     invariant next.size + step == read_to
-    invariant @pieces.size == old @pieces.size
     invariant if number < @pieces.size {
       @pieces[@pieces.size - 1] == (old @pieces)[@pieces.size - 1]
     } else {
