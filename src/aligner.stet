@@ -83,14 +83,13 @@ fn longest_chain(update: Update, reach: Reach) -> List<Link> {
 
 // Where bytes repeat, many chains are as long as the longest, and the one that's found takes the
 // earliest sources. That would ask for moves that nothing needs, so this gives each cell the shift
-// of the one after it, if it matches as well there. The sources only go up, so they stay in order.
+// of the one after it, if it matches as far there. The sources only go up, so they stay in order.
 fn straighten(edit chain: [Link], update: Update) {
   for number in reverse 1..chain.size {
     (link, next) = (chain[number - 1], chain[number])
     source = Int(next.source) - (next.at - link.at)
     if source <= link.source { continue }
-    cell = update.new_image[link.at..][..cell_size]
-    shared = cell.common_prefix(update.old_image[link.source..])
+    shared = update.new_image[link.at..next.at].common_prefix(update.old_image[link.source..])
     if update.old_image[source..].starts_with(shared) { chain[number - 1].source = u32(source) }
   }
 }

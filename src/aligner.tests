@@ -83,3 +83,9 @@ test "in an image with many copies of the same code, a move needn't be to the ne
     image[25_000..],
   ])) == [(0, 11_000, 0), (11_000, 7000, 7000), (25_000, 15_000, 0)]
 }
+
+test "padding between sections stays where it is when the next section loses its start" {
+  (first, padding, second) = (noise(1000), List.filled(9000, u8(0xff)), noise(6000, seed: 2))
+  expect pieces_of(concat([first, padding, second]), concat([first, padding, second[5000..]]))
+    == [(0, 10_000, 0), (10_000, 1000, 5000)]
+}
