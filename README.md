@@ -53,8 +53,8 @@ With `--passes`:
 - One block that's added or removed takes the fewest passes that reach.
 - If the code keeps its order, and the passes reach it with one to spare, the patch is at most 10%, plus 500 bytes a pass, larger than with a window that reaches everything. That includes several edits, moves both ways, changed addresses and padded images.
 - Code that changed its order isn't moved. Of two parts that changed places, the larger is. The other is inserted, unless it happens to be in the window. So are added bytes that the old image has only somewhere else, such as a second copy of a function.
-- Padding that grows has to be in reach too, as if its far end had moved. New padding of one byte value, with none near it, is copied from a few bytes that an earlier pass plants. But if one pass reaches everything else, it's inserted, and in a window of over 16384 it costs more than 500 bytes a pass.
-- A move is found by stretches of 8 bytes or more that haven't changed. It can be missed in a table of a few values that has also changed all through. The worst that we've seen was 2.4 times the largest window's patch.
+- Padding that grows has to be in reach too, as if its far end had moved. New padding of one byte value, with none near it, is copied from a few bytes that an earlier pass plants. In a window of over 16384, that costs more than 500 bytes a pass. A single block of it that one pass reaches is inserted.
+- A move is found by stretches of 8 bytes or more that haven't changed. It can be missed in a table of a few values that has also changed all through. The worst that we've seen was twice the largest window's patch.
 - A build of 1 MiB takes about a second, and the slowest images of that size that we know of take five. `slow/passes.py` times those.
 
 ## What's proved

@@ -11,11 +11,11 @@ pub data Run { at: Size, length: Size }
 // wouldn't find the start of a longer seed than 128 bytes.
 fn seed_size(window: Window) -> Size { min((4 * window).isqrt(), 128) }
 
-// Returns the runs in the range that are long enough to be worth a seed.
-fn long_runs(image: [u8], start: Size, end: Size, window: Window) -> List<Run> {
+// Returns the runs from `start` on that are long enough to be worth a seed.
+fn long_runs(image: [u8], start: Size, window: Window) -> List<Run> {
   var runs = List<Run>(), at = start, min_length = 4 * seed_size(window)
-  while at < end {
-    length = image[at..end].find_where(byte => byte != image[at]) else end - at
+  while at < image.size {
+    length = image[at..].find_where(byte => byte != image[at]) else image.size - at
     if length >= min_length { runs.push(Run { at, length }) }
     at += length
   }
@@ -23,20 +23,20 @@ fn long_runs(image: [u8], start: Size, end: Size, window: Window) -> List<Run> {
   runs
 }
 
-// Returns the new image's padding that none of the pieces has.
+// Returns the new image's padding, except for what a piece brings with it.
 pub fn added(update: Update, pieces: [Piece]) -> List<Run> {
-  var runs = List<Run>(), start = 0
-  for piece in pieces {
-    runs.append(long_runs(update.new_image, start, piece.at, update.window))
-    start = piece.end()
-  }
-
-  runs + long_runs(update.new_image, start, update.new_image.size, update.window)
+  long_runs(update.new_image, 0, update.window).filter(run => {
+    piece = pieces.get(pieces.partition_point(it => it.at <= run.at) - 1) else return true
+    run.at + run.length > piece.end()
+      or not update.old_image[run.at + piece.shift..].starts_with(
+        update.new_image[run.at..][..run.length]
+      )
+  })
 }
 
 // Replaces the padding in `next`, from `start` on, with whatever is cheap to copy from the flash.
 pub fn leave_out(edit next: [u8], start: Size, flash: [u8], window: Window) {
-  for run in long_runs(next, start, next.size, window) {
+  for run in long_runs(next, start, window) {
     for at in run.at..run.at + run.length {
       if (flash.get(at) else flash.get(at - window / 2)) is some(byte) { next[at] = byte }
     }

@@ -20,7 +20,16 @@ pub fn plan(update: Update, chunk_size: ChunkSize, max_passes: PassCount) -> Pla
 
   if max_passes == 1 { return Plan {} }
   pieces = aligner.align(update, Reach.of(update.window, max_passes))
-  tries = counts_to_try(update, pieces, max_passes).map(pass_count => {
+  var counts = counts_to_try(update, pieces, max_passes)
+
+  // If one pass reaches everything, a second is only for seeds, and never for just one block.
+  is_only_for_seeds = counts.is_empty()
+  if is_only_for_seeds {
+    if adds_one_block(update, pieces) or padding.added(update, pieces).is_empty() { return Plan {} }
+    counts.push(2)
+  }
+
+  tries = counts.map(pass_count => {
     reach = Reach.of(update.window, pass_count)
     Plan { pass_count, pieces: pieces.filter(piece => reach.has(piece.shift)) }
   })
@@ -36,7 +45,15 @@ pub fn plan(update: Update, chunk_size: ChunkSize, max_passes: PassCount) -> Pla
     if size < best_size { (best, best_size) = (with_seeds, size) }
   }
 
+  if is_only_for_seeds and best.seeded.is_empty() { return Plan {} }
   if best_size < pass_size(update, chunk_size) { best } else { Plan {} }
+}
+
+// Whether the pieces follow on from each other in the old image, and the new one has more.
+fn adds_one_block(update: Update, pieces: [Piece]) -> Bool {
+  last = pieces.last() else return true
+  kept = pieces.sum(piece => piece.length)
+  pieces.size <= 2 and kept == last.end() + last.shift and kept < update.new_image.size
 }
 
 // Only a count that's the fewest to reach something is worth a try. The last few bytes may not pay

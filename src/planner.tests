@@ -142,6 +142,23 @@ test "new padding is nearly as cheap as it is to copy from padding far away" {
   expect summary.patch_size <= far.patch_size + far.patch_size / 10 + 500 * passes
 }
 
+test "padding that's pushed out of reach gets a second pass, even if no code has moved far" {
+  var rng = random.new(1)
+  (first, second) = (rng.bytes(5000), rng.bytes(20_000))
+  old_image = concat([first, List.filled(1000, u8(0)), second, List.filled(4000, u8(0))])
+  new_image = concat([first, rng.bytes(3500), List.filled(3500, u8(0)), old_image[12_000..]])
+  summary = summary_of(Update { old_image, new_image, window: 4096 }, 32)
+  expect summary.pass_count == 2 and summary.patch_size < 3500 + 1000
+}
+
+test "one block of padding takes one pass if that reaches" {
+  var rng = random.new(1)
+  (code, padding) = (rng.bytes(20_000), List.filled(4000, u8(0)))
+  new_image = concat([code[..5000], padding[..2000], code[5000..], padding[each(0, 2000)..]])
+  job = Update { old_image: code + padding, new_image, window: 4096 }
+  expect summary_of(job, 32).pass_count == 1
+}
+
 // Code whose edits keep its order. Most add or remove a few bytes, and some a large block.
 data Release {
   seed: u64,
