@@ -1,20 +1,21 @@
 # Notes
 
 ## Open questions
-- Is a block that's added "out of order" if the old image has the same bytes somewhere else, as with a second copy of a function? We take it that it is. A window that reaches everything copies it from there, and passes don't, so it doesn't count toward the limit of 10% plus 500 bytes a pass.
-- Which rule wins if a block of new padding is small enough for one pass? A second pass could make the patch smaller, and only then is it sure to meet that limit. We keep to the fewest passes that reach, which spares the flash.
+- Should the fill go on past the old image's end, if that's in the new image's last page? The ticket for `--page-size` says to fill to the end of the page, but rule 9 says that no pass writes beyond the larger image, and the ticket doesn't lift it. We keep the rule, and stop the fill at the old image's end. So 510 bytes that become 500, in pages of 64, get a fill of 10 and not 12. The rest of that page is already 0xFF on a unit that starts, but the device's final check doesn't cover it.
+- What should clear the last page of a release that grows after an earlier one shrank? The ticket gives it no fill, since the flash after it "is still erased", and we follow that. But a fill clears only one page. After releases of 10,000, 5,000 and 9,000 bytes in pages of 4096, bytes 9,000 to 9,999 still hold the first one's code, and the unit won't start. Such a release still has to be padded by hand.
 
 ## Rules that must always hold
 1. A copy never reads outside the image that its pass starts from, or outside the window around the byte that's being written.
 2. An operation that's encoded and then decoded is the same operation.
 3. No chunk is larger than the chunk size. Each, the opening chunk and the headers' too, reaches the patch file only after the applier has taken it, and the applier's output so far in that pass matches the image that the pass is to write.
-4. Applying the whole patch to the old image gives exactly the new image.
+4. After the whole patch is applied to the old image, the flash begins with exactly the new image, and then its fill, if it has one. Every byte of the fill is 0xFF.
 5. A run that fails never leaves part of a patch in the patch file, and no run changes either image.
 6. A device writes nothing for a patch that isn't meant for it, whatever checksums its image has inside it, or for a chunk that's damaged or out of order.
-7. A device never passes an image other than the new one, such as one from between passes.
+7. A device never passes an image other than the new one with its fill, such as one from between passes.
 8. Unless the flash fails, a chunk that's refused changes nothing and may be sent again, in the header too.
-9. A device writes nothing unless it has room for every pass, and no pass writes beyond the larger of the old and new images.
+9. A device writes nothing unless it has room for every pass, and no pass writes beyond the larger of the old and new images. That goes for a fill too.
 10. A patch has no more passes than `--passes` allows, and has several only if it's then smaller than with one. With one, it's the patch that's made without the option.
+11. A patch that has no fill is the same with `--page-size` as without.
 
 ## Other rules
 - The format and the applier are ours to define. No other applier has to read a patch.
@@ -24,7 +25,8 @@
 - The patch size that's reported is the file's, with its header and checksums.
 - A device refuses a patch at its header if it has less window, chunk or flash space than the patch names. It may have more. Where the header has several chunks, the refusal may come as late as the last.
 - A header that's cut in any other way than README.md gives, or names a chunk size below 32, is refused as a bad header.
-- If the new image is shorter than the old one, a patch of one pass leaves the flash after its end as it was. Several passes may change it, as far as the old image's end.
+- If the new image is shorter than the old one, a patch of one pass leaves the flash after it and its fill as it was. Several passes may change it, as far as the old image's end.
+- The limit of 10% plus 500 bytes a pass doesn't cover a second copy of a block, which counts as out of order. Nor does it cover one block of new padding that one pass reaches, where the fewest passes win.
 - The firmware is told once when each pass has ended, the last or only one too. If its driver then fails, that's a failure of the flash.
 - An opening chunk that isn't the first chunk, or whose payload doesn't have 9 bytes, is a bad header. A pass after the last is refused as a bad operation.
 - The checksums and digests catch accidents, and not forgery. A patch isn't signed. So one whose count of passes was lowered, and whose checksums were then made again, is a valid patch to an image between passes.
