@@ -125,3 +125,10 @@ pub fn apply_patch(old_image: [u8], window: Int, patch: [u8]) -> Applied {
 
   Applied { passes, chunk_sizes }
 }
+
+// The new image and then its fill, which ends where a page or the old image does.
+pub fn with_fill(new_image: [u8], old_size: Int, page_size: Int) -> List<u8> {
+  var image = copy new_image
+  while image.size < old_size and image.size % page_size != 0 { image.push(0xff) }
+  image
+}
