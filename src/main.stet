@@ -1,4 +1,5 @@
-// patchmaker OLD NEW --window BYTES --out PATCH [--chunk-size BYTES] [--passes N]
+// patchmaker OLD NEW --window BYTES --out PATCH
+// [--chunk-size BYTES] [--passes N] [--page-size BYTES]
 import cli
 import io
 import ./applier { Session }
@@ -6,6 +7,7 @@ import ./checker
 import ./framing { ChunkSize, PassCount }
 import ./maker { Summary }
 import ./ops
+import ./pages { PageSize }
 import ./planner
 import ./update { Image, Update, Window }
 
@@ -39,6 +41,7 @@ data Options {
   out: cli.File,  // where to save the patch
   chunk_size: ChunkSize = 1024,  // the largest chunk that the device can receive
   passes: PassCount?,  // the most times that the device may rewrite its flash, to move code further
+  page_size: PageSize = 1,  // if NEW is shorter than OLD, fill the rest of its last page with 0xFF
 }
 
 Options is cli.Cli {
@@ -47,7 +50,8 @@ Options is cli.Cli {
   window as "-w --window BYTES",
   out as "-o --out PATCH",
   chunk_size as "--chunk-size BYTES",
-  passes as "--passes N"
+  passes as "--passes N",
+  page_size as "--page-size BYTES"
 }
 
 type OutputIsInput {}
@@ -65,7 +69,8 @@ fn run(options: Options) {
         path == options.old_file.path() and update.old_image == image
       })
       and (any io.read(path, _) returned image {
-        path == options.new_file.path() and update.new_image == image
+        path == options.new_file.path()
+          and pages.is_with_fill(update.new_image, image, update.old_image.size, options.page_size)
       })
   }
 
@@ -90,7 +95,7 @@ fn run(options: Options) {
   }
 
   old_image = read_image(options.old_file.path())
-  new_image = read_image(options.new_file.path())
+  new_image = pages.with_fill(read_image(options.new_file.path()), old_image, options.page_size)
   update = Update { old_image, new_image, window: options.window }
 
   summary = save_patch(out, update, options.chunk_size, options.passes else 1)

@@ -180,6 +180,98 @@ test "whatever fails, the file holds the earlier patch or all of the passes" wit
   })
 }
 
+test "the report counts the fill" with scenarios {
+  (new_image, page_size, patch, inserted) = each(
+    (letters[..500], 64, "110 bytes in 2 chunks", "12 of 512"),
+    (letters[..501], 100, "198 bytes in 2 chunks", "99 of 600"),
+  )
+
+  expect report_on(letters, new_image, "-w 64 --page-size {page_size}")
+    == "patch size: {patch}\ninserted literally: {inserted} bytes\n"
+}
+
+test "a patch of several passes has the fill too" with scenarios {
+  expect report_on(letters, letters[48..], "-w 64 --page-size 64 --passes 8")
+    == "patch size: 234 bytes in 5 chunks\ninserted literally: 24 of 576 bytes\npasses: 2\n"
+}
+
+test "a patch that has no fill is the one without the option" with scenarios {
+  (new_image, page_size, patch, new_bytes) = each(
+    (letters[..512], 64, "97 bytes in 2 chunks", "0 of 512"),
+    ("v2 {letters}", 64, "101 bytes in 2 chunks", "3 of 603"),
+    (letters, 64, "97 bytes in 2 chunks", "0 of 600"),
+    (letters, 1_048_576, "97 bytes in 2 chunks", "0 of 600"),
+    ("", 64, "88 bytes in 1 chunk", "0 of 0"),
+    (letters[..500], 1, "97 bytes in 2 chunks", "0 of 500"),
+  )
+
+  with_tool(() => {
+    write_file("old", letters)
+    write_file("new", new_image)
+    outcome = CommandResult {
+      stdout: "patch size: {patch}\ninserted literally: {new_bytes} bytes\n",
+    }
+
+    expect run_command("old new -w 64 -o plain") == outcome
+    expect run_command("old new -w 64 -o patch --page-size {page_size}") == outcome
+    expect read_file_bytes("patch") == read_file_bytes("plain")
+  })
+}
+
+test "a fill needs no more flash than the old image" with scenarios {
+  with_tool(() => {
+    write_file("old", letters[..510])
+    write_file("new", letters[..500])
+    expect run_command("old new -w 64 -o patch --page-size 64").stdout
+      == "patch size: 108 bytes in 2 chunks\ninserted literally: 10 of 510 bytes\n"
+
+    patch = read_file_bytes("patch") else panic("the patch is missing")
+    device = Device { flash_size: 510, window_size: 64, chunk_size: 1024 }
+    var session = Session.open(device, letters[..510])
+    for chunk in [patch[..88], patch[88..]] { _ = session.feed(chunk) }
+    expect session.finish() == letters[..500].bytes + List.filled(10, u8(0xff))
+  })
+}
+
+type SmallPage = Int where 1 <= it <= 1200
+
+test "the patch is the one for a file with the fill, and leaves no old code in the last page" (
+  images: model.Images,
+  page_size: SmallPage,
+  passes: PassCount,
+) with scenarios {
+  old_image = images.old_image()
+  new_image = images.new_image()
+  with_tool(() => {
+    write_file("old", old_image)
+    write_file("new", new_image)
+    write_file("filled", model.with_fill(new_image, old_image.size, page_size))
+    outcome = run_command("old new -w 64 -o patch --passes {passes} --page-size {page_size}")
+    expect outcome.exit_code == 0
+    expect outcome == run_command("old filled -w 64 -o plain --passes {passes}")
+    expect read_file_bytes("patch") == read_file_bytes("plain")
+
+    patch = read_file_bytes("patch") else panic("the patch is missing")
+    var flash = old_image + List.filled(new_image.size + page_size, u8(0xff))
+    for pass in model.apply_patch(old_image, 64, patch).passes {
+      expect pass.replay.image.size <= max(old_image.size, new_image.size)
+      for at, byte in pass.replay.image { flash[at] = byte }
+    }
+
+    expect flash.starts_with(new_image)
+    expect flash[new_image.size..new_image.size.round_up(page_size)].all(byte => byte == 0xff)
+  })
+}
+
+test "a wrong page size is named in the error, and changes no file" with scenarios {
+  page_size = each("0", "1048577", "-64", "1.5", "4K")
+  with_tool(() => {
+    outcome = run_command("old new -w 64 -o patch --page-size {page_size}")
+    expect outcome.exit_code == 2 and outcome.stdout == "" and outcome.stderr.contains("page-size")
+    expect read_file("patch") == "an earlier patch"
+  })
+}
+
 // Makes a patch from `meant` to `new_image`. It has to update a device that holds `meant`, and one
 // that holds `other` has to refuse its header.
 fn expect_told_apart(meant: [u8], other: [u8], new_image: [u8]) {
@@ -352,6 +444,7 @@ test "a wrong command line changes no file" with scenarios {
     "old new -w 64 -o patch --passes -1",
     "old new -w 64 -o patch --passes two",
     "old new -w 64 -o patch --passes",
+    "old new -w 64 -o patch --page-size",
     "old new -w 64 -o old",
     "old new -w 64 -o ./new",
   )

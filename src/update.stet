@@ -9,6 +9,7 @@ pub type Window = Int where 1 <= it <= max_image_size
 // From `at` on, the new image is likely to be the old one from `at + shift` on.
 pub data Hint { at: Size, shift: Int }
 
+// The new image includes its fill, if it has one.
 // The hints are in order. They only help the search, and nothing relies on them.
 pub data Update { old_image: Image, new_image: Image, window: Window, hints: List<Hint> = [] }
 
