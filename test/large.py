@@ -57,12 +57,14 @@ def apply_pass(old, window, rest):
 
 
 # Returns how many bytes were inserted.
-def check(old, new, window, max_passes=None, passes=1, seconds=None):
+def check(old, new, window, max_passes=None, passes=1, seconds=None, page_size=None, fill=0):
     Path("old").write_bytes(old)
     Path("new").write_bytes(new)
     command = [os.environ["PROGRAM"], "old", "new", "-w", str(window), "-o", "patch"]
     if max_passes:
         command += ["--passes", str(max_passes)]
+    if page_size:
+        command += ["--page-size", str(page_size)]
     before = os.times().children_user
     report = subprocess.check_output(command)
     assert seconds is None or os.times().children_user - before < seconds
@@ -79,10 +81,10 @@ def check(old, new, window, max_passes=None, passes=1, seconds=None):
         inserted += more
         assert len(image) <= larger_size
 
-    assert image == new and next(rest, None) is None
+    assert image == new + b"\xff" * fill and next(rest, None) is None
     assert report.decode() == (
         f"patch size: {len(patch)} bytes in {len(chunks)} chunks\n"
-        f"inserted literally: {inserted} of {len(new)} bytes\n"
+        f"inserted literally: {inserted} of {len(image)} bytes\n"
         + (f"passes: {passes}\n" if max_passes else "")
     )
     return inserted
@@ -106,6 +108,12 @@ assert check(old, new, 2048) > 0.999 * len(new)
 build = old[: 1 << 20]
 assert check(build, moved[32 * 2047 : 1 << 20], 4096, max_passes=32, passes=32, seconds=10) < 10_000
 assert check(build, rng.randbytes(6000) + build, 4096, max_passes=8, passes=3, seconds=10) == 6000
+
+# The largest page takes the longest fill, unless the old image ends first.
+page = 1 << 20
+check(old, old[: 15 * page + 1], 4096, page_size=page, fill=page - 1)
+check(old[:-100], old[: 15 * page + 1], 4096, page_size=page, fill=page - 101)
+check(build, build[2 * 2047 : -5000], 4096, max_passes=8, passes=2, page_size=4096, fill=902)
 
 # The slowest kind of input that we know of: every candidate in the window matches, but only briefly.
 size = 2 << 20
