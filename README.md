@@ -16,12 +16,23 @@ That prints:
 - `--window` is how many old bytes the device holds. That's all of its RAM for them. Half of them, rounded down, are behind the byte that's being written, so a window of 4096 reaches 2048 bytes back and 2047 ahead. It moves with each byte, so a copy may be longer than the window. In one pass, anything that has moved further than the window reaches is inserted literally.
 - `--chunk-size` is the largest chunk that the device can receive, from 32 to 65535 bytes. It's 1024 by default.
 - `--passes` is the most passes that the device may make, from 1 to 32. Each reaches as far as the window does, so three at 4096 move code 6144 bytes later or 6141 earlier. Several are used only if the patch is then smaller, and otherwise it's the same patch as without the option. The report gets a third line, such as `passes: 3`, and its first two count the whole file.
+- `--page-size` is the size of a flash page, from 1 to 1048576 bytes, and needn't be a power of two. With it, a release that shrinks also clears the rest of its last page, as below.
 - It exits with 1 if a file can't be read or written, 2 for a wrong command line, and 3 if the applier doesn't confirm the patch. The patch file is replaced only by a whole patch.
 - The report is printed after the patch is saved. If it can't be written, the patch stays, and the exit code is 101, or 141 for a closed pipe.
 
 The applier is in device/. It's C89 with `<stdint.h>`, and uses no heap and no library. device/patch_applier.h says how firmware calls it. A driver that collects pages has to set `end_pass`, and write its last page there, before it's sent a patch of several passes.
 
 An update that's cut off can't be resumed or started again, since it's made in place and the window is in RAM. Once it has changed the flash, the device needs a whole image.
+
+## Clearing the last page
+The bootloader checks whole pages, and expects 0xFF after an image's end. So with `--page-size`, if the new image is shorter than the old one, the update also writes a *fill* of 0xFF from the new image's end to the end of that page. Pages are counted from the start of the image.
+
+- The fill stops at the old image's end if that comes first. There's no old code beyond it in that page, and a patch never needs more flash than the larger image.
+- There's no fill if the new image ends where a page does, is empty, or is as long as the old one or longer. Nor is there without the option, which is the same as pages of 1 byte. A patch that has no fill, and its report, are the same with the option as without.
+- The patch is the one for a file that holds the new image and then its fill, with `--passes` too. The format and the applier know nothing of pages, and the device's final check covers the fill. In the rest of this file, "the new image" includes its fill.
+- The report's second line counts the fill. 600 bytes that become 500, in pages of 64, might give `inserted literally: 12 of 512 bytes`.
+- The next release's old image is still the file without its fill.
+- Later pages aren't cleared. If a later release grows, and ends in a page that still holds old code, it gets no fill and has to be padded by hand.
 
 ## The format
 A patch is its chunks, end to end. Fixed-size numbers are little-endian, and varints are LEB128, of at most five bytes.
@@ -62,7 +73,8 @@ The proofs go by a description of a device, which is separate from the code that
 
 When a run succeeds:
 - The bytes that are saved to `--out` are the chunks that the applier took, each once and in order, and nothing else.
-- Those bytes turn the old image into exactly the new one. The images, the window and the chunk size are the ones that were read from the command line.
+- Those bytes turn the old image into exactly the new one. The images, the window, the chunk size and the page size are the ones that were read from the command line.
+- The image that they write is exactly the new file, and then a fill of the size given above, all of it 0xFF. It covers all of the old image that's in the new file's last page, and goes beyond neither that page nor the old image's end. With pages of 1 byte, there's no fill.
 - Each pass starts from the image that the one before wrote, and none writes beyond the larger of the old and new images. There are no more passes than `--passes` allows, and just one without it.
 - Every byte that a copy reads is in its pass's old image, and in the window as it is when that byte is written.
 - There's an opening chunk just if there are several passes. Every field of it and of each header is right, and so are where a header is cut and each chunk's size and checksum. No chunk is larger than the chunk size, no operation is split between chunks, and no varint has over five bytes.
@@ -93,5 +105,6 @@ The C applier's output is compared with its pass's image after each chunk, and i
 - That the applier writes nothing for the wrong old image, and doesn't pass a wrong new one, even if its CRC-32 is right. Its SHA-256 is compared with Stet's on every run, and Stet's with Python's in a test.
 - That the applier doesn't pass an image from between passes, refuses a patch that it has no room for at the opening chunk, and refuses the bad headers above and any further pass. That it works with a driver that collects pages.
 - That allowing passes never gives a larger patch than one pass does. The command packs both ways and compares their sizes, and a test compares those with the files'. That a patch of one pass is the same with the option as without.
+- That the patch and the report are the same as for a file that holds the fill, and so the same as without `--page-size` if there's no fill. That leaving the option out gives no fill.
 - That a chunk that's damaged, out of order or refused for any other reason changes nothing, and that the applier stays in its buffers when it's given hostile chunks or its flash fails.
 - That the matches are good ones, and all that's said above of a patch's size. The limit of twice is tried on drawn tables of two values, with drawn edits, and the limit of 10% on drawn releases.
