@@ -69,16 +69,17 @@ With `--passes`:
 - A build of 1 MiB takes about a second, and the slowest images of that size that we know of take five. `slow/passes.py` times those.
 
 ## What's proved
-The proofs go by a description of a device, which is separate from the code that makes a patch. src/format.stet says how it reads the bytes, and src/meaning.stet what the operations do.
+The proofs go by a description of a device, which is separate from the code that makes a patch. src/format.stet says how it reads the bytes, and src/meaning.stet what the operations do. Here, "the patch" is the bytes that are handed on to be saved. That the file on the disk holds just those bytes is only tested.
 
 When a run succeeds:
-- The bytes that are saved to `--out` are the chunks that the applier took, each once and in order, and nothing else.
-- Those bytes turn the old image into exactly the new one. The images, the window, the chunk size and the page size are the ones that were read from the command line.
-- The image that they write is exactly the new file, and then a fill of the size given above, all of it 0xFF. It covers all of the old image that's in the new file's last page, and goes beyond neither that page nor the old image's end. With pages of 1 byte, there's no fill.
+- The patch is the chunks that the applier took, each once and in order.
+- It's made for the files, the window, the chunk size and the page size that the command line names, and it's saved to `--out`.
+- It turns the old image into exactly the new file and then its fill.
+- The fill is all 0xFF, and has the size given above. It covers what's left of the old image in the new file's last page, and stops at the end of that page or of the old image, whichever comes first.
 - Each pass starts from the image that the one before wrote, and none writes beyond the larger of the old and new images. There are no more passes than `--passes` allows, and just one without it.
 - Every byte that a copy reads is in its pass's old image, and in the window as it is when that byte is written.
-- There's an opening chunk just if there are several passes. Every field of it and of each header is right, and so are where a header is cut and each chunk's size and checksum. No chunk is larger than the chunk size, no operation is split between chunks, and no varint has over five bytes.
-- The report gives the size of those bytes, the number of chunks, how many bytes the inserts hold and, with `--passes`, the number of passes.
+- The patch follows the format above, in every size, digest and checksum. No chunk is larger than the chunk size.
+- The report gives the patch's size, the number of chunks, how many bytes the inserts hold and, with `--passes`, the number of passes.
 
 In every run:
 - A chunk is passed on to be saved only after the applier has taken it, and only if the applier's output so far in that pass matches the pass's image. With one pass, that's the new image. A patch uses one applier.
@@ -90,7 +91,7 @@ Encoding an operation and decoding it again gives back the same operation, whate
 
 Where the proofs stop:
 - Nothing is proved about the C.
-- They follow the bytes as far as the one-line `append` in src/checker.stet, which hands them to Stet's `io.save_with`. What reaches the disk from there is only tested.
+- They don't see what `save` and `append`, a line each in src/checker.stet, hand to Stet's `io.save_with`. A slip there could drop or add bytes, and every proof could still pass.
 - They begin with the options that Stet's `cli.read` returns. Which argument goes in which option is only tested.
 - They don't say that a run succeeds, or that it ends.
 
@@ -98,7 +99,7 @@ Where the proofs stop:
 The C applier's output is compared with its pass's image after each chunk, and its flash is compared with the new image at the end.
 
 ## What's only tested
-- That valid images get a patch, and that the file on the disk applies. Two separate readers of the format apply the saved patches.
+- That valid images get a patch, and that the file on the disk is that patch and applies. Two separate readers of the format apply the saved patches.
 - That the C decoder reads what the proved one does. It's tried on each side of where a length or a shift gains a byte, up to five, and on generated input. One patch with five-byte numbers goes through the built program.
 - That a patch works on a device with more window, chunk or flash than it names, and that the flash after the new image, or with several passes after the larger image, is left alone.
 - That a kill, a power loss or a failing disk leaves the earlier patch file or the whole new one. That a link to an image, a pipe and an image that's too large are refused, and the exit codes.
