@@ -48,3 +48,58 @@ README.md or NOTES.md names the first three, and I saw each of the five.
 - Odd numbers for the options, pipes, links, folders and other spellings of an image as `--out`, a kill, two runs that save to one file, and an image that's replaced during a run. The images never changed, and `--out` was always the earlier file or a whole patch.
 - I read the C applier and found nothing. I ran it only through the command.
 - Two slips in `checker.save`, in a copy. The proofs refuse an extra `append`, but pass an extra `add("junk")`, which saves 4 bytes that no applier took. README.md called that proved, so the next commit corrects it.
+
+## 2027-01-07, at f5effd7
+A second review of the same code, which looked where the one above didn't. I found no wrong patch and no lost file. I found three more kinds of release whose patch, with `--passes`, is larger than README.md allows. Unlike those above, none has padding that makes the image grow.
+
+    import random
+    R = lambda seed, n: random.Random(seed).randbytes(n)
+    code, FF = R(1, 30000), b"\xff"
+    build = R(5, 3000).ljust(4096, FF) + R(1, 200000)
+    table = R(3, 200) * 150
+    for name, old, new in [
+        ("d", (code.ljust(32768, FF) + R(2, 60000)).ljust(131072, FF), code.ljust(131072, FF)),
+        ("e", code + FF * 2768 + R(2, 20000) + FF * 30000, code + FF * 32768),
+        ("f", build, build[:131172]),
+        ("g", code + table, code + R(2, 20000) + table),
+    ]:
+        open(name + ".old", "wb").write(old)
+        open(name + ".new", "wb").write(new)
+
+Run `tmp/main d.old d.new --window 4096 --passes 32 --out p`, and compare it with `--window 1048576` and no passes. For f, add `--page-size 16384` to both. Each run exits with 0 and reports `passes: 1`, and its patch is valid. The right answer below is README.md's limit of 10%, plus 500 bytes for each pass that it takes to reach.
+
+| The release | The largest window's patch | The right answer | The program's patch |
+|-|-|-|-|
+| d | 778 | at most 15,855, in 30 passes | 56,493 |
+| e | 169 | at most 5,185, in 10 passes | 16,169 |
+| f | 722 | at most 4,794, in 8 passes | 16,511 |
+| g | 20,410 | at most 27,451, in 10 passes | 38,415 |
+
+### Bug 1: dropping the last section of a padded image inserts nearly as many bytes of 0xFF (d and e)
+In d, both images are padded with 0xFF to 128 KiB, and the release drops a section of 60,000 bytes that began at 32 KiB. README.md says that its limit includes padded images. In e, one block is removed from between two stretches of padding, so the image shrinks. README.md says that one removed block takes the fewest passes that reach.
+
+- One byte of 0xFF between the code and the section is enough to show it. With none, d gets 3,225 bytes in 30 passes, and e gets 1,045 in 10.
+- d gets 3,873 bytes in 2 passes if both images end in the same 64 bytes of something else.
+
+### Bug 2: the fill is inserted whole when a release only loses its end (f)
+The old image has 0xFF after its bootloader, and the new one is its first 131,172 bytes, so the fill has 16,284. README.md says that new padding of one byte value, with none near it, is copied from a few bytes that an earlier pass plants. It and NOTES.md except one block that one pass reaches, but one pass reaches 2,048 bytes here. If they mean any block that lies over the old image, then this is allowed, and they should say so.
+
+- If the release also loses 4 bytes at offset 50,000, the program gives 1,264 bytes in 2 passes.
+- Pages of 4096 give 4,120 bytes, where the largest window gives 253. Pages of 128 KiB give 73,592 against 2,895.
+
+### Bug 3: a block that's added just before a closing table of equal records gets one pass (g)
+The image ends in 150 equal records of 200 bytes, and the release only adds 20,000 bytes before them. README.md says that one added block takes the fewest passes that reach. The program inserts most of the table as well.
+
+- With 4 unchanged bytes between the block and the table, it gives 21,208 bytes in 10 passes.
+- Records of 4 and 16 bytes show it too. Removing the block doesn't.
+
+### For the owner to decide
+The five questions above still stand. I saw one more case of the fourth: under `ulimit -f 100`, the applier doesn't start, and the run panics with "too many open files" and exits with 101. The earlier patch is still at `--out`.
+
+### What I tried
+- The C applier on its own, with a driver that erases whole pages and one that writes bytes. 400 units each took five releases in a row, with fills, and 882 of those 2,000 patches had several passes. Each ended with the right image and fill. Between the right chunks it refused 1.5 million wrong ones and wrote nothing for them: damaged, cut short, too long, early, repeated, blank, or from the patch before.
+- The limit of 10% on 8,000 drawn releases that have sections at fixed addresses, tables and pictures. 40 missed it, and led me to the bugs above. I didn't trace each of the 40. Images that hold the same firmware two to twenty times met it, and of two parts that changed places, the larger was moved.
+- The limit of twice on 6,000 sparse tables, records and pictures, with up to 1,000 edits. The worst was 1.66 times.
+- 1,071 drawn repetitive images of about 1 MiB with 32 passes, for time. The slowest took 5 s.
+- Large images of zeros, in one pass. Two of just over 2 GiB took 99 s and 10 GiB of memory. An old image of 4,294,967,295 bytes, with a small new one, took 74 s and 12 GiB. I didn't try two of that size, which would take about 20 GiB.
+- Options in other orders and spellings, names that are long or aren't UTF-8, `-`, `/dev/stdout` and `/dev/fd/3` as `--out`, closed standard streams, and starting the program through a link. SIGINT, SIGTERM and SIGHUP each left the earlier patch, and a run that was stopped for 40 s went on to succeed.
