@@ -263,6 +263,35 @@ test "the patch is the one for a file with the fill, and leaves no old code in t
   })
 }
 
+// Updates a unit that holds the first release to each of the others in turn. It has to start after
+// each, so the rest of the image's last page has to be clear. Later pages begin with junk in them.
+fn expect_unit_starts(releases: [List<u8>], page_size: PageSize, options: Str) {
+  var flash = copy releases[0]
+  flash.grow_to(flash.size.round_up(page_size), 0xff)
+  flash.grow_to(releases.sum(release => release.size) + page_size, 0)
+  with_tool(() => {
+    for number in 1..releases.size {
+      (old_image, new_image) = (releases[number - 1], releases[number])
+      write_file("old", old_image)
+      write_file("new", new_image)
+      expect run_command("old new -w 64 -o patch --page-size {page_size} {options}").exit_code == 0
+
+      patch = read_file_bytes("patch") else panic("the patch is missing")
+      for pass in model.apply_patch(flash[..old_image.size], 64, patch).passes {
+        for at, byte in pass.replay.image { flash[at] = byte }
+      }
+
+      expect flash.starts_with(new_image)
+      expect flash[new_image.size..new_image.size.round_up(page_size)].all(byte => byte == 0xff)
+    }
+  })
+}
+
+test "a unit starts after a release that shrinks and then one that grows" with scenarios {
+  var rng = random.new(1)
+  expect_unit_starts([rng.bytes(10_000), rng.bytes(5000), rng.bytes(9000)], 4096, "")
+}
+
 test "a wrong page size is named in the error, and changes no file" with scenarios {
   page_size = each("0", "1048577", "-64", "1.5", "4K")
   with_tool(() => {
