@@ -292,6 +292,17 @@ test "a unit starts after a release that shrinks and then one that grows" with s
   expect_unit_starts([rng.bytes(10_000), rng.bytes(5000), rng.bytes(9000)], 4096, "")
 }
 
+test "a unit starts after any series of updates that are made with its page size" (
+  cuts: List<(u8, u8)>,
+  page_size: SmallPage,
+  passes: PassCount,
+) with scenarios {
+  // Each release is a part of the same code, so that code moves and passes are used.
+  releases = [copy letters.bytes]
+    + cuts.map(((start, size)) => copy letters.bytes[start..].first_items(2 * Int(size)))
+  expect_unit_starts(releases, page_size, "--passes {passes}")
+}
+
 test "a wrong page size is named in the error, and changes no file" with scenarios {
   page_size = each("0", "1048577", "-64", "1.5", "4K")
   with_tool(() => {

@@ -13,9 +13,11 @@ pub fn with_fill(take new_image: Image, old_image: Image, page_size: PageSize) -
   claim result.size <= max(old_image.size, new_image.size)
   claim result.size.ceil_div(page_size) == new_image.size.ceil_div(page_size)
 
-  // No old code is left in the new image's last page.
-  claim every at in new_image.size..old_image.size {
-    at / page_size >= new_image.size.ceil_div(page_size) or result.get(at) == 0xff
+  // If the old image's last page was clear after it, so is the new one's. Each byte there is either
+  // written as 0xFF, or is one of those clear bytes and lies beyond all that a pass may write.
+  claim every at in new_image.size..new_image.size.round_up(page_size) {
+    result.get(at) == 0xff
+      or max(old_image.size, result.size) <= at < old_image.size.round_up(page_size)
   }
 
   // With pages of one byte, which is the default, there's never a fill.
