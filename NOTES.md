@@ -1,8 +1,7 @@
 # Notes
 
 ## Open questions
-- Should the fill go on past the old image's end, if that's in the new image's last page? The ticket for `--page-size` says to fill to the end of the page, but rule 9 says that no pass writes beyond the larger image, and the ticket doesn't lift it. We keep the rule, and stop the fill at the old image's end. So 510 bytes that become 500, in pages of 64, get a fill of 10 and not 12. The rest of that page is already 0xFF on a unit that starts, but the device's final check doesn't cover it.
-- What should clear the last page of a release that grows after an earlier one shrank? The ticket gives it no fill, since the flash after it "is still erased", and we follow that. But a fill clears only one page. After releases of 10,000, 5,000 and 9,000 bytes in pages of 4096, bytes 9,000 to 9,999 still hold the first one's code, and the unit won't start. Such a release still has to be padded by hand.
+None.
 
 ## Rules that must always hold
 1. A copy never reads outside the image that its pass starts from, or outside the window around the byte that's being written.
@@ -13,13 +12,14 @@
 6. A device writes nothing for a patch that isn't meant for it, whatever checksums its image has inside it, or for a chunk that's damaged or out of order.
 7. A device never passes an image other than the new one with its fill, such as one from between passes.
 8. Unless the flash fails, a chunk that's refused changes nothing and may be sent again, in the header too.
-9. A device writes nothing unless it has room for every pass, and no pass writes beyond the larger of the old and new images. That goes for a fill too.
+9. A device writes nothing unless it has room for every pass, and no pass writes beyond the larger of the old and new images. A fill counts as part of the new image.
 10. A patch has no more passes than `--passes` allows, and has several only if it's then smaller than with one. With one, it's the patch that's made without the option.
 11. A patch that has no fill is the same with `--page-size` as without.
+12. If a unit's last page is clear after its image, it's still so after any series of updates made with its page size.
 
 ## Other rules
 - The format and the applier are ours to define. No other applier has to read a patch.
-- An image or a window may have up to 4,294,967,295 bytes, since the format counts in 32 bits. Either image may be empty.
+- An image or a window may have up to 4,294,967,295 bytes, since the format counts in 32 bits. That includes a fill. Either image may be empty.
 - `--out` may not be one of the images, even through a link. Nor may it be a pipe, since part of a patch couldn't be taken back.
 - A run that's killed may leave a hidden file beside the patch file. The next run that saves there removes it.
 - The patch size that's reported is the file's, with its header and checksums.

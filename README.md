@@ -16,7 +16,7 @@ That prints:
 - `--window` is how many old bytes the device holds. That's all of its RAM for them. Half of them, rounded down, are behind the byte that's being written, so a window of 4096 reaches 2048 bytes back and 2047 ahead. It moves with each byte, so a copy may be longer than the window. In one pass, anything that has moved further than the window reaches is inserted literally.
 - `--chunk-size` is the largest chunk that the device can receive, from 32 to 65535 bytes. It's 1024 by default.
 - `--passes` is the most passes that the device may make, from 1 to 32. Each reaches as far as the window does, so three at 4096 move code 6144 bytes later or 6141 earlier. Several are used only if the patch is then smaller, and otherwise it's the same patch as without the option. The report gets a third line, such as `passes: 3`, and its first two count the whole file.
-- `--page-size` is the size of a flash page, from 1 to 1048576 bytes, and needn't be a power of two. With it, a release that shrinks also clears the rest of its last page, as below.
+- `--page-size` is the size of a flash page, from 1 to 1048576 bytes, and needn't be a power of two. With it, a release also keeps the rest of its last page clear, as below.
 - It exits with 1 if a file can't be read or written, 2 for a wrong command line, and 3 if the applier doesn't confirm the patch. The patch file is replaced only by a whole patch.
 - The report is printed after the patch is saved. If it can't be written, the patch stays, and the exit code is 101, or 141 for a closed pipe.
 
@@ -25,14 +25,15 @@ The applier is in device/. It's C89 with `<stdint.h>`, and uses no heap and no l
 An update that's cut off can't be resumed or started again, since it's made in place and the window is in RAM. Once it has changed the flash, the device needs a whole image.
 
 ## Clearing the last page
-The bootloader checks whole pages, and expects 0xFF after an image's end. So with `--page-size`, if the new image is shorter than the old one, the update also writes a *fill* of 0xFF from the new image's end to the end of that page. Pages are counted from the start of the image.
+The bootloader checks whole pages, and expects 0xFF after an image's end. So with `--page-size`, if the new image is shorter than the old one or takes more pages, the update also writes a *fill* of 0xFF from the new image's end to the end of that page. Pages are counted from the start of the image, and an empty image takes none.
 
-- The fill stops at the old image's end if that comes first. There's no old code beyond it in that page, and a patch never needs more flash than the larger image.
-- There's no fill if the new image ends where a page does, is empty, or is as long as the old one or longer. Nor is there without the option, which is the same as pages of 1 byte. A patch that has no fill, and its report, are the same with the option as without.
+- If both images end in the same page, a shorter one is filled only to the old one's end, and any other gets no fill. **That relies on the old image's last page being clear after it.** Updates that are made with the unit's page size keep it so, but may not mend a page that isn't.
+- The fill counts in the flash that a device needs. If it would take the image past 4,294,967,295 bytes, the image is refused as too large.
+- There's no fill if the new image ends where a page does, or is empty. Nor is there without the option, which is the same as pages of 1 byte. A patch that has no fill, and its report, are the same with the option as without.
 - The patch is the one for a file that holds the new image and then its fill, with `--passes` too. The format and the applier know nothing of pages, and the device's final check covers the fill. In the rest of this file, "the new image" includes its fill.
 - The report's second line counts the fill. 600 bytes that become 500, in pages of 64, might give `inserted literally: 12 of 512 bytes`.
 - The next release's old image is still the file without its fill.
-- Later pages aren't cleared. If a later release grows, and ends in a page that still holds old code, it gets no fill and has to be padded by hand.
+- Later pages aren't cleared. A release that grows into one of them clears the rest of it then.
 
 ## The format
 A patch is its chunks, end to end. Fixed-size numbers are little-endian, and varints are LEB128, of at most five bytes.
@@ -75,7 +76,7 @@ When a run succeeds:
 - The patch is the chunks that the applier took, each once and in order.
 - It's made for the files, the window, the chunk size and the page size that the command line names, and it's saved to `--out`.
 - It turns the old image into exactly the new file and then its fill.
-- The fill is all 0xFF, and has the size given above. It covers what's left of the old image in the new file's last page, and stops at the end of that page or of the old image, whichever comes first.
+- The fill is all 0xFF, and has the size given above. Each byte after the new file in its last page is either in the fill, or is after the old image in that one's last page, where no pass writes. So a last page that was clear stays clear.
 - Each pass starts from the image that the one before wrote, and none writes beyond the larger of the old and new images. There are no more passes than `--passes` allows, and just one without it.
 - Every byte that a copy reads is in its pass's old image, and in the window as it is when that byte is written.
 - The patch follows the format above, in every size, digest and checksum. No chunk is larger than the chunk size.

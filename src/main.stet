@@ -41,7 +41,7 @@ data Options {
   out: cli.File,  // where to save the patch
   chunk_size: ChunkSize = 1024,  // the largest chunk that the device can receive
   passes: PassCount?,  // the most times that the device may rewrite its flash, to move code further
-  page_size: PageSize = 1,  // if NEW is shorter than OLD, fill the rest of its last page with 0xFF
+  page_size: PageSize = 1,  // keep the rest of NEW's last flash page filled with 0xFF
 }
 
 Options is cli.Cli {
@@ -55,8 +55,6 @@ Options is cli.Cli {
 }
 
 type OutputIsInput {}
-
-fn read_image(path: Path) -> Image { io.read(path, max_bytes: ops.max_image_size) }
 
 fn run(options: Options) {
   // The patch is the one that the command line asks for.
@@ -94,8 +92,10 @@ fn run(options: Options) {
     fail OutputIsInput {}
   }
 
-  old_image = read_image(options.old_file.path())
-  new_image = pages.with_fill(read_image(options.new_file.path()), old_image, options.page_size)
+  old_image: Image = io.read(options.old_file.path(), max_bytes: ops.max_image_size)
+  max_new_size = pages.max_new_size(old_image, options.page_size)
+  new_file = io.read(options.new_file.path(), max_bytes: max_new_size)
+  new_image = pages.with_fill(new_file, old_image, options.page_size)
   update = Update { old_image, new_image, window: options.window }
 
   summary = save_patch(out, update, options.chunk_size, options.passes else 1)

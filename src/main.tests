@@ -190,6 +190,41 @@ test "the report counts the fill" with scenarios {
     == "patch size: {patch}\ninserted literally: {inserted} bytes\n"
 }
 
+test "a new image that takes more pages is filled to the end of its last" with scenarios {
+  longer = letters + "0123456789".repeat(5)
+  (old_size, new_size, patch_size, inserted) = each(
+    (600, 650, 203, "104 of 704"),
+    (600, 640, 138, "40 of 640"),
+    (512, 513, 163, "64 of 576"),
+    (0, 10, 160, "64 of 64"),
+  )
+
+  expect report_on(longer[..old_size], longer[..new_size], "-w 64 --page-size 64")
+    == "patch size: {patch_size} bytes in 2 chunks\ninserted literally: {inserted} bytes\n"
+}
+
+test "a short fill after a new page doesn't get a pass of its own" with scenarios {
+  expect report_on(letters, "{letters}X", "-w 64 --page-size 10 --passes 8")
+    == "patch size: 108 bytes in 2 chunks\ninserted literally: 10 of 610 bytes\npasses: 1\n"
+}
+
+test "a device needs the flash for the fill of a release that grows" with scenarios {
+  with_tool(() => {
+    write_file("old", letters[..512])
+    write_file("new", letters[..513])
+    expect run_command("old new -w 64 -o patch --page-size 64").exit_code == 0
+
+    patch = read_file_bytes("patch") else panic("the patch is missing")
+    device = Device { flash_size: 575, window_size: 64, chunk_size: 1024 }
+    var too_small = Session.open(device, letters[..512])
+    expect too_small.feed(patch[..88]) fails :device_too_small
+
+    var session = Session.open(Device { ..device, flash_size: 576 }, letters[..512])
+    for chunk in [patch[..88], patch[88..]] { _ = session.feed(chunk) }
+    expect session.finish() == letters[..513].bytes + List.filled(63, u8(0xff))
+  })
+}
+
 test "a patch of several passes has the fill too" with scenarios {
   expect report_on(letters, letters[48..], "-w 64 --page-size 64 --passes 8")
     == "patch size: 234 bytes in 5 chunks\ninserted literally: 24 of 576 bytes\npasses: 2\n"
@@ -218,7 +253,7 @@ test "a patch that has no fill is the one without the option" with scenarios {
   })
 }
 
-test "a fill needs no more flash than the old image" with scenarios {
+test "a release that shrinks needs no more flash than the old image" with scenarios {
   with_tool(() => {
     write_file("old", letters[..510])
     write_file("new", letters[..500])
@@ -245,7 +280,8 @@ test "the patch is the one for a file with the fill, and leaves no old code in t
   with_tool(() => {
     write_file("old", old_image)
     write_file("new", new_image)
-    write_file("filled", model.with_fill(new_image, old_image.size, page_size))
+    filled = model.with_fill(new_image, old_image.size, page_size)
+    write_file("filled", filled)
     outcome = run_command("old new -w 64 -o patch --passes {passes} --page-size {page_size}")
     expect outcome.exit_code == 0
     expect outcome == run_command("old filled -w 64 -o plain --passes {passes}")
@@ -254,7 +290,7 @@ test "the patch is the one for a file with the fill, and leaves no old code in t
     patch = read_file_bytes("patch") else panic("the patch is missing")
     var flash = old_image + List.filled(new_image.size + page_size, u8(0xff))
     for pass in model.apply_patch(old_image, 64, patch).passes {
-      expect pass.replay.image.size <= max(old_image.size, new_image.size)
+      expect pass.replay.image.size <= max(old_image.size, filled.size)
       for at, byte in pass.replay.image { flash[at] = byte }
     }
 

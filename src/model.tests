@@ -126,9 +126,14 @@ pub fn apply_patch(old_image: [u8], window: Int, patch: [u8]) -> Applied {
   Applied { passes, chunk_sizes }
 }
 
-// The new image and then its fill, which ends where a page or the old image does.
+// The new image and then its fill, which ends where a page does. Unless the new image takes more
+// pages than the old one, it also ends where that does.
 pub fn with_fill(new_image: [u8], old_size: Int, page_size: Int) -> List<u8> {
   var image = copy new_image
-  while image.size < old_size and image.size % page_size != 0 { image.push(0xff) }
+  takes_more_pages = new_image.size.ceil_div(page_size) > old_size.ceil_div(page_size)
+  while image.size % page_size != 0 and (takes_more_pages or image.size < old_size) {
+    image.push(0xff)
+  }
+
   image
 }

@@ -1,6 +1,6 @@
 import ./model
 
-test "the fill ends with the page, or with the old image if that's sooner" {
+test "the fill ends with the page, or with the old image if that ends in the same page" {
   (old_size, new_size, page_size, fill_size) = each(
     (600, 500, 64, 12),
     (600, 513, 64, 63),
@@ -10,6 +10,12 @@ test "the fill ends with the page, or with the old image if that's sooner" {
     (511, 500, 64, 11),
     (501, 500, 64, 1),
     (600, 1, 1_048_576, 599),
+    (600, 640, 64, 0),
+    (600, 641, 64, 63),
+    (512, 513, 64, 63),
+    (513, 514, 64, 0),
+    (0, 1, 64, 63),
+    (0, 0, 64, 0),
   )
 
   new_image = List.filled(new_size, u8(2))

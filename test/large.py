@@ -113,6 +113,7 @@ assert check(build, rng.randbytes(6000) + build, 4096, max_passes=8, passes=3, s
 page = 1 << 20
 check(old, old[: 15 * page + 1], 4096, page_size=page, fill=page - 1)
 check(old[:-100], old[: 15 * page + 1], 4096, page_size=page, fill=page - 101)
+check(build, old[: page + 1], 4096, page_size=page, fill=page - 1)
 check(build, build[2 * 2047 : -5000], 4096, max_passes=8, passes=2, page_size=4096, fill=902)
 
 # The slowest kind of input that we know of: every candidate in the window matches, but only briefly.

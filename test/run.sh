@@ -27,10 +27,10 @@ exec 4>&-
 test "$code" -eq 141
 cmp update.patch unread.patch
 
-# refused CODE MESSAGE OLD NEW OUT
+# refused CODE MESSAGE OLD NEW OUT [OPTION]
 refused() {
   code=0
-  timeout 60 "$PROGRAM" "$3" "$4" --window 4096 --out "$5" > report 2> error || code=$?
+  timeout 60 "$PROGRAM" "$3" "$4" --window 4096 --out "$5" ${6-} > report 2> error || code=$?
   test "$code" -eq "$1"
   grep -q "$2" error
   test ! -s report
@@ -55,6 +55,10 @@ test -p pipe
 truncate -s 4294967296 huge
 refused 1 'too large' huge new.bin update.patch
 refused 1 'too large' old.bin huge update.patch
+
+# One byte more than the whole pages that it can count, so the fill would take it past.
+truncate -s 4294963201 huge
+refused 1 'too large' old.bin huge update.patch --page-size=4096
 test "$(wc -c < update.patch)" -eq 116
 
 # From 512 MiB on, SHA-256 needs a second word for an image's size in bits. The run succeeds only if
