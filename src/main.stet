@@ -78,6 +78,15 @@ fn run(options: Options) {
       and io.is_same_file(out, options.new_file.path()) returned false
   }
 
+  // A pipe can only be read once. So no image is read until the system has said that the two are
+  // different files, or what kind of file they both are, and that isn't a pipe.
+  claim before io.read(_, _) {
+    io.is_same_file(options.old_file.path(), options.new_file.path()) returned false
+      or (any io.stat(path) returned found {
+        path == options.old_file.path() and found?.kind != :pipe
+      })
+  }
+
   // It's saved once, and the report gives its numbers.
   claim save_patch.calls.size <= 1
   claim if succeeds {

@@ -17,3 +17,32 @@ refused() {
 }
 
 refused /dev/stdin /dev/stdin
+
+# However the two are spelled. Nothing writes to the named pipe, so reading it would hang.
+mkfifo named
+ln -s named symbolic
+ln named hard
+for old in /dev/stdin /dev/fd/0 /proc/self/fd/0; do
+  for new in /dev/stdin /dev/fd/0 /proc/self/fd/0; do refused $old $new; done
+done
+for old in named ./named symbolic hard; do
+  for new in named ./named symbolic hard; do refused $old $new; done
+done
+
+# Any other way to give the same image twice makes the patch that two files do.
+cp image copy
+"$PROGRAM" image copy -w 64 -o expected > expected-report
+
+# accepted OLD NEW
+accepted() {
+  timeout 20 "$PROGRAM" "$1" "$2" -w 64 -o patch > report
+  cmp expected patch
+  cmp expected-report report
+  rm patch
+}
+
+accepted image image
+accepted /dev/stdin /dev/stdin < image
+cat image | accepted /dev/stdin image
+cat image | accepted image /dev/stdin
+cat image | { cat image | accepted /dev/fd/3 /dev/stdin; } 3<&0
