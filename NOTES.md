@@ -21,6 +21,7 @@ None.
 - The format and the applier are ours to define. No other applier has to read a patch.
 - An image or a window may have up to 4,294,967,295 bytes, since the format counts in 32 bits. That includes a fill. Either image may be empty.
 - `--out` may not be one of the images, even through a link. Nor may it be a pipe, since part of a patch couldn't be taken back.
+- Either image may be a pipe, but one pipe may not be both, however it's named.
 - A run that's killed may leave a hidden file beside the patch file. The next run that saves there removes it.
 - The patch size that's reported is the file's, with its header and checksums.
 - A device refuses a patch at its header if it has less window, chunk or flash space than the patch names. It may have more. Where the header has several chunks, the refusal may come as late as the last.

@@ -84,7 +84,7 @@ When a run succeeds:
 
 In every run:
 - A chunk is passed on to be saved only after the applier has taken it, and only if the applier's output so far in that pass matches the pass's image. With one pass, that's the new image. A patch uses one applier.
-- Nothing is saved until the system has said that `--out` is neither of the images.
+- Nothing is saved until the system has said that `--out` is neither of the images, and nothing is read until it has said that they aren't one pipe.
 - Once the command line is accepted, `main` returns 0 only if the patch was saved.
 - The compiler checks that only src/checker.stet can seal or open a chunk, and that the only way to write a file is its `save`, which takes sealed chunks.
 
@@ -103,7 +103,7 @@ The C applier's output is compared with its pass's image after each chunk, and i
 - That valid images get a patch, and that the file on the disk is that patch and applies. Two separate readers of the format apply the saved patches.
 - That the C decoder reads what the proved one does. It's tried on each side of where a length or a shift gains a byte, up to five, and on generated input. One patch with five-byte numbers goes through the built program.
 - That a patch works on a device with more window, chunk or flash than it names, and that the flash after the new image, or with several passes after the larger image, is left alone.
-- That a kill, a power loss or a failing disk leaves the earlier patch file or the whole new one. That a link to an image, a pipe and an image that's too large are refused, and the exit codes.
+- That a kill, a power loss or a failing disk leaves the earlier patch file or the whole new one. That a link to an image or a pipe as `--out`, one pipe as both images and an image that's too large are refused, and the exit codes.
 - That the applier writes nothing for the wrong old image, and doesn't pass a wrong new one, even if its CRC-32 is right. Its SHA-256 is compared with Stet's on every run, and Stet's with Python's in a test.
 - That the applier doesn't pass an image from between passes, refuses a patch that it has no room for at the opening chunk, and refuses the bad headers above and any further pass. That it works with a driver that collects pages.
 - That allowing passes never gives a larger patch than one pass does. The command packs both ways and compares their sizes, and a test compares those with the files'. That a patch of one pass is the same with the option as without.

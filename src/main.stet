@@ -55,6 +55,7 @@ Options is cli.Cli {
 }
 
 type OutputIsInput {}
+type OnePipeForBoth {}
 
 fn run(options: Options) {
   // The patch is the one that the command line asks for.
@@ -99,6 +100,11 @@ fn run(options: Options) {
   if io.is_same_file(out, options.old_file.path())
       or io.is_same_file(out, options.new_file.path()) {
     fail OutputIsInput {}
+  }
+
+  if io.is_same_file(options.old_file.path(), options.new_file.path())
+      and io.stat(options.old_file.path())?.kind == :pipe {
+    fail OnePipeForBoth {}
   }
 
   old_image: Image = io.read(options.old_file.path(), max_bytes: ops.max_image_size)
@@ -157,6 +163,7 @@ fn main() -> u8 {
   run(options) catch e {
     return match e {
       OutputIsInput(_) => cli.report(cli.invalid("patchmaker", "--out is one of the images"))
+      OnePipeForBoth(_) => cli.report(cli.invalid("patchmaker", "OLD and NEW are the same pipe"))
       io.Error(error) => io.report(1, "patchmaker: {error}")
       checker.Rejection(rejection) =>
         io.report(3, "patchmaker: no patch was saved, because {rejection}")
