@@ -1,11 +1,12 @@
 // These tests run the real main on a simulated machine.
 import crc
 import random
+import sim
 import server/scenarios {
-  CommandResult, check_all_or_nothing, check_concurrent, read_file, read_file_bytes, run_command,
-  write_file,
+  CommandResult, check_all_or_nothing, check_concurrent, main_host, read_file, read_file_bytes,
+  run_command, write_file,
 }
-import ./applier { Device, Session }
+import ./applier { Applier, Device, Session }
 import ./model
 
 const old_text = "The quick brown fox jumps over the lazy dog"
@@ -548,6 +549,46 @@ test "if the applier's output is wrong, the earlier patch stays" with scenarios 
     }
 
     expect read_file("patch") == "an earlier patch"
+  })
+}
+
+// The real applier, until it has answered this many calls. A call to one that has died is a panic.
+type DyingApplier { lifetime: Int }
+
+fn DyingApplier.die_if_due(self) {
+  if Session.open.calls.size + Session.feed.calls.size >= @lifetime { panic("the applier died") }
+}
+
+DyingApplier is Applier {
+  fn open(self, device: Device, old_image: [u8]) -> Session {
+    @die_if_due()
+    Session.open(device, old_image)
+  }
+
+  fn feed(self, edit session: Session, chunk: [u8]) -> List<u8> {
+    @die_if_due()
+    session.feed(chunk)
+  }
+
+  fn finish(self, take session: Session) -> List<u8> {
+    @die_if_due()
+    session.finish()
+  }
+}
+
+// The patch has five chunks, so the applier gets seven calls.
+test "whenever the applier dies, the exit code is 3 and the earlier patch stays"
+    with scenarios, Applier = DyingApplier { lifetime: each(0..7) } {
+  sim.allow_panics(1)
+  with_tool(() => {
+    write_file("old", letters)
+    write_file("new", letters[48..])
+    outcome = run_command("old new -w 64 -o patch --passes 2")
+    expect outcome.exit_code == 3 and outcome.stdout == ""
+    expect outcome.stderr.contains("no patch was saved, because the applier died")
+    expect read_file("patch") == "an earlier patch"
+    expect main_host().edit_disk(disk => disk.files.keys().sorted())
+      == ["empty", "new", "old", "patch"]
   })
 }
 
