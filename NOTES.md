@@ -16,13 +16,15 @@ None.
 10. A patch has no more passes than `--passes` allows, and has several only if it's then smaller than with one. With one, it's the patch that's made without the option.
 11. A patch that has no fill is the same with `--page-size` as without.
 12. If a unit's last page is clear after its image, it's still so after any series of updates made with its page size.
+13. When the applier fails, dies or can't start, the exit code is 3, and the earlier patch stays.
 
 ## Other rules
 - The format and the applier are ours to define. No other applier has to read a patch.
 - An image or a window may have up to 4,294,967,295 bytes, since the format counts in 32 bits. That includes a fill. Either image may be empty.
 - `--out` may not be one of the images, even through a link. Nor may it be a pipe, since part of a patch couldn't be taken back.
 - Either image may be a pipe, but one pipe may not be both, however it's named.
-- A run that's killed may leave a hidden file beside the patch file. The next run that saves there removes it.
+- A run that's killed may leave a hidden file beside the patch file. The next run that saves there removes it. A run whose applier dies leaves none.
+- An applier that's killed before it's first used is started again, and the run goes on.
 - The patch size that's reported is the file's, with its header and checksums.
 - A device refuses a patch at its header if it has less window, chunk or flash space than the patch names. It may have more. Where the header has several chunks, the refusal may come as late as the last.
 - A header that's cut in any other way than README.md gives, or names a chunk size below 32, is refused as a bad header.

@@ -17,8 +17,9 @@ That prints:
 - `--chunk-size` is the largest chunk that the device can receive, from 32 to 65535 bytes. It's 1024 by default.
 - `--passes` is the most passes that the device may make, from 1 to 32. Each reaches as far as the window does, so three at 4096 move code 6144 bytes later or 6141 earlier. Several are used only if the patch is then smaller, and otherwise it's the same patch as without the option. The report gets a third line, such as `passes: 3`, and its first two count the whole file.
 - `--page-size` is the size of a flash page, from 1 to 1048576 bytes, and needn't be a power of two. With it, a release also keeps the rest of its last page clear, as below.
-- It exits with 1 if a file can't be read or written, 2 for a wrong command line, and 3 if the applier doesn't confirm the patch. The patch file is replaced only by a whole patch.
+- It exits with 1 if a file can't be read or written, 2 for a wrong command line, and 3 if the applier doesn't confirm the patch, dies or can't start. The patch file is replaced only by a whole patch.
 - The report is printed after the patch is saved. If it can't be written, the patch stays, and the exit code is 101, or 141 for a closed pipe.
+- **Only 0 shows that a patch was saved.** After any other code, `--out` may still hold an earlier patch. A run can be stopped before it can choose its code: an incomplete installation gives 2, running out of memory 102, and killing the helper process that starts the applier 101.
 
 The applier is in device/. It's C89 with `<stdint.h>`, and uses no heap and no library. device/patch_applier.h says how firmware calls it. A driver that collects pages has to set `end_pass`, and write its last page there, before it's sent a patch of several passes.
 
@@ -103,6 +104,7 @@ The C applier's output is compared with its pass's image after each chunk, and i
 - That valid images get a patch, and that the file on the disk is that patch and applies. Two separate readers of the format apply the saved patches.
 - That the C decoder reads what the proved one does. It's tried on each side of where a length or a shift gains a byte, up to five, and on generated input. One patch with five-byte numbers goes through the built program.
 - That a patch works on a device with more window, chunk or flash than it names, and that the flash after the new image, or with several passes after the larger image, is left alone.
+- That if the applier dies at any call, or can't start, the exit code is 3, the earlier patch stays and no hidden file is left.
 - That a kill, a power loss or a failing disk leaves the earlier patch file or the whole new one. That a link to an image or a pipe as `--out`, one pipe as both images and an image that's too large are refused, and the exit codes.
 - That the applier writes nothing for the wrong old image, and doesn't pass a wrong new one, even if its CRC-32 is right. Its SHA-256 is compared with Stet's on every run, and Stet's with Python's in a test.
 - That the applier doesn't pass an image from between passes, refuses a patch that it has no room for at the opening chunk, and refuses the bad headers above and any further pass. That it works with a driver that collects pages.

@@ -2,10 +2,12 @@
 // [--chunk-size BYTES] [--passes N] [--page-size BYTES]
 import cli
 import io
+import tasks
 import ./applier { Session }
 import ./checker
 import ./framing { ChunkSize, PassCount }
 import ./maker { Summary }
+import ./mover { Plan }
 import ./ops
 import ./pages { PageSize }
 import ./planner
@@ -13,7 +15,7 @@ import ./update { Image, Update, Window }
 
 // The only way to write a file is the one that takes confirmed chunks.
 claim never uses files except [files.read, checker.save]
-claim never uses checker.save except [save_patch]
+claim never uses checker.save except [save_patch, remove_unfinished_save]
 claim never uses save_patch except [run]
 
 // Each `send` feeds the applier one chunk. The file is given that chunk, once, and only after the
@@ -59,11 +61,11 @@ type OnePipeForBoth {}
 
 fn run(options: Options) {
   // The patch is the one that the command line asks for.
-  claim before save_patch(out, update, chunk_size, max_passes) {
+  claim before save_patch(out, update, chunk_size, plan) {
     out == options.out.path()
       and update.window == options.window
       and chunk_size == options.chunk_size
-      and max_passes == (options.passes else 1)
+      and plan.pass_count <= (options.passes else 1)
       and (any io.read(path, _) returned image {
         path == options.old_file.path() and update.old_image == image
       })
@@ -113,7 +115,16 @@ fn run(options: Options) {
   new_image = pages.with_fill(new_file, old_image, options.page_size)
   update = Update { old_image, new_image, window: options.window }
 
-  summary = save_patch(out, update, options.chunk_size, options.passes else 1)
+  plan = planner.plan(update, options.chunk_size, options.passes else 1)
+
+  // If the applier's process dies or can't start, a call to it panics. That only stops this task.
+  summary = tasks.isolated(
+    () => save_patch(out, update, options.chunk_size, plan)
+  ) catch tasks.StopReport(stop) {
+    remove_unfinished_save(out)
+    fail stop
+  }
+
   print_report(summary, update.new_image.size, options.passes is not none)
 }
 
@@ -133,23 +144,33 @@ fn print_report(summary: Summary, new_size: Size, shows_passes: Bool) {
   if shows_passes { Console.print("passes: {summary.pass_count}") }
 }
 
-fn save_patch(out: Path, update: Update, chunk_size: ChunkSize, max_passes: PassCount) -> Summary {
+fn save_patch(out: Path, update: Update, chunk_size: ChunkSize, plan: Plan) -> Summary {
   // No chunk is left out, so the bytes that are saved are `applier.fed()`.
   claim if succeeds { maker.Sender.send never failed and io.save_with returned _ }
 
   // Those bytes turn the old image into exactly the new one, and the summary is true of them.
   claim if succeeds { result.describes(applier.fed(), update, chunk_size) }
-  claim if succeeds { result.pass_count <= max_passes }
+  claim if succeeds { result.pass_count == plan.pass_count }
 
   claim never uses files except [io.save_with]
   claim io.save_with.calls.size <= 1
   claim before io.save_with(path, _, _) { path == out }
 
-  plan = planner.plan(update, chunk_size, max_passes)
   var summary = Summary {}
   checker.save(out, write => summary = maker.make(update, chunk_size, plan, write))
 
   summary
+}
+
+type Abandoned {}
+
+// A task that's stopped leaves its save's hidden file behind, and the next save removes that. So
+// this begins one, and abandons it.
+fn remove_unfinished_save(out: Path) {
+  claim io.save_with never returned _
+
+  // If the disk fails too, it's still the stop that has to be reported.
+  checker.save(out, _ => fail Abandoned {}) catch _ {}
 }
 
 fn main() -> u8 {
@@ -167,6 +188,10 @@ fn main() -> u8 {
       io.Error(error) => io.report(1, "patchmaker: {error}")
       checker.Rejection(rejection) =>
         io.report(3, "patchmaker: no patch was saved, because {rejection}")
+      tasks.StopReport { reason: :memory, .. } =>
+        io.report(102, "patchmaker: no patch was saved, because memory ran out")
+      tasks.StopReport(_) =>
+        io.report(3, "patchmaker: no patch was saved, because the applier died or couldn't start")
     }
   }
 

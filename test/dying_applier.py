@@ -7,37 +7,29 @@ import subprocess
 import time
 from pathlib import Path
 
-image = b"firmware" * 100
-Path("new").write_bytes(image)
+Path("old").write_text("old firmware")
+Path("new").write_text("new firmware")
 Path("out").mkdir()
 
 
-# The old image comes through a pipe, so the run waits for it.
-def start(window=4096, **options):
+def start(*more, window=4096, **options):
     Path("out/patch").write_text("an earlier patch")
-    command = [os.environ["PROGRAM"], "/dev/stdin", "new", "-w", str(window), "-o", "out/patch"]
-    pipe = subprocess.PIPE
-    return subprocess.Popen(command, stdin=pipe, stdout=pipe, stderr=pipe, **options)
-
-
-def send_image(run):
-    run.stdin.write(image)
-    run.stdin.close()
+    command = [os.environ["PROGRAM"], "old", "new", "-w", str(window), "-o", "out/patch", *more]
+    return subprocess.Popen(command, stdout=subprocess.PIPE, stderr=subprocess.PIPE, text=True, **options)
 
 
 def expect_nothing_saved(run):
-    report, errors = run.stdout.read(), run.stderr.read().decode()
-    assert run.wait() == 3 and not report, (run.returncode, errors)
+    report, errors = run.communicate()
+    assert run.returncode == 3 and not report, (run.returncode, errors)
     assert errors.endswith("no patch was saved, because the applier died or couldn't start\n"), errors
     assert os.listdir("out") == ["patch"] and Path("out/patch").read_text() == "an earlier patch"
 
 
-def wait_for(find):
+def wait_for(is_ready):
     deadline = time.monotonic() + 60
-    while not (found := find()):
+    while not is_ready():
         assert time.monotonic() < deadline
         time.sleep(0.01)
-    return found
 
 
 def children_of(parent):
@@ -53,23 +45,19 @@ def children_of(parent):
 
 # Under `ulimit -f 100`, it can't start.
 run = start(preexec_fn=lambda: resource.setrlimit(resource.RLIMIT_FSIZE, (102400, 102400)))
-send_image(run)
 expect_nothing_saved(run)
 
 # It has too little memory for its window.
 run = start(window=0xFFFF_FFFF, env={**os.environ, "STET_FOREIGN_MB": "500"})
-send_image(run)
 expect_nothing_saved(run)
 
-# It's killed once the save has begun. It's stopped until then, so that the run can't finish first.
-# The program's child starts it.
-run = start()
-[applier] = wait_for(lambda: [pid for child in children_of(run.pid) for pid in children_of(child)])
-os.kill(applier, signal.SIGSTOP)
+# It's killed once the first of millions of chunks have been written. The program's child starts it.
+Path("new").write_bytes(bytes(64 << 20))
+run = start("--chunk-size", "32")
 try:
-    send_image(run)
-    wait_for(lambda: len(os.listdir("out")) > 1)
-    time.sleep(1)
-finally:
+    wait_for(lambda: any(file.stat().st_size > 0 for file in Path("out").glob(".*")))
+    [applier] = [pid for child in children_of(run.pid) for pid in children_of(child)]
     os.kill(applier, signal.SIGKILL)
-expect_nothing_saved(run)
+    expect_nothing_saved(run)
+finally:
+    run.kill()
