@@ -226,3 +226,57 @@ test "hundreds of small edits are each paid for once" {
   far = summary_of(Update { old_image, new_image, window: 1 << 20 }, 1)
   expect summary.pass_count == 5 and summary.patch_size <= far.patch_size + 500
 }
+
+// README.md's limit, for a release that it takes this many passes to reach.
+fn expect_within_limit(job: Update, passes: Int) -> Summary {
+  summary = summary_of(job, 32)
+  far = summary_of(Update { ..job, window: 1 << 20 }, 1)
+  allowance = far.patch_size / 10 + 500 * max(passes, summary.pass_count)
+  expect summary.patch_size <= far.patch_size + allowance
+  summary
+}
+
+fn repeated(word: [u8], size: Size) -> List<u8> { List.filled_by(size, at => word[at % word.size]) }
+
+// What follows an image's last padding or table.
+type Trailer = absent | kept(u8) | changed(u8)
+
+// Returns the old image's and the new one's.
+fn Trailer.versions(self, edit rng: random.Rng) -> (List<u8>, List<u8>) {
+  match self {
+    :absent => ([], [])
+    :kept(size) => {
+      both = rng.bytes(size)
+      (both, both)
+    }
+    :changed(size) => (rng.bytes(size), rng.bytes(size))
+  }
+}
+
+type PaddingWindow = Int where 512 <= it <= 4096
+type WordSize = Int where 1 <= it <= 16
+type SeveralPasses = Int where 2 <= it <= 24
+
+test "a release whose padding grows is within the limit, whatever it's made of or is next to" (
+  seed: u64,
+  window: PaddingWindow,
+  passes: SeveralPasses,
+  word_size: WordSize,
+  old_padding: u8,
+  added_code: u8,
+  lost_end: u16?,
+  trailer: Trailer,
+) {
+  set_time_limit(120s)
+  var rng = random.new(seed)
+  (word, code) = (rng.bytes(word_size), rng.bytes(20_000))
+  boot = rng.bytes(3000) + repeated(word, 1096)
+  (old_size, growth) = (Int(old_padding) * 16, passes * (window / 2) - added_code)
+  (old_trailer, new_trailer) = trailer.versions(edit rng)
+  old_image = concat([boot, code, repeated(word, old_size), rng.bytes(lost_end else 0)])
+  new_image = concat([boot, rng.bytes(added_code), code, repeated(word, old_size + growth)])
+  _ = expect_within_limit(
+    Update { old_image: old_image + old_trailer, new_image: new_image + new_trailer, window },
+    passes,
+  )
+}
