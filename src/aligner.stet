@@ -16,6 +16,13 @@ pub data Piece { at: Size, length: Size, shift: Int, matched: Size }
 
 pub fn Piece.end(self) -> Int { @at + @length }
 
+// Whether the piece brings these bytes of the new image unchanged.
+pub fn Piece.keeps(self, update: Update, start: Size, end: Size) -> Bool {
+  @at <= start
+    and end <= @end()
+    and update.old_image[start + @shift..].starts_with(update.new_image[start..end])
+}
+
 // The pieces are in order in both images, and don't overlap in either.
 pub fn align(update: Update, reach: Reach) -> List<Piece> {
   var chain = longest_chain(update, reach), pieces = List<Piece>()

@@ -4,20 +4,34 @@
 import ./aligner { Piece }
 import ./update { Update, Window }
 
-// Some bytes that are all the same.
-pub data Run { at: Size, length: Size }
+// Some bytes that repeat every `period`, such as one byte, a word or a record over and over.
+pub data Run { at: Size, length: Size, period: Size }
+
+pub fn Run.end(self) -> Int { @at + @length }
+
+// This bounds the time that it takes to look for runs.
+const max_period = 1024
 
 // This balances a seed's own cost with that of its copies, at about four bytes each. The search
 // wouldn't find the start of a longer seed than 128 bytes.
 fn seed_size(window: Window) -> Size { min((4 * window).isqrt(), 128) }
 
-// Returns the runs from `start` on that are long enough to be worth a seed.
+// Returns the runs from `start` on that are long enough to be worth a seed, and whose period a copy
+// reaches. It takes a sample at each step, and looks for that again just ahead.
 fn long_runs(image: [u8], start: Size, window: Window) -> List<Run> {
-  var runs = List<Run>(), at = start, min_length = 4 * seed_size(window)
-  while at < image.size {
-    length = image[at..].find_where(byte => byte != image[at]) else image.size - at
-    if length >= min_length { runs.push(Run { at, length }) }
-    at += length
+  step = seed_size(window)
+  var runs = List<Run>(), free_from = start
+  for at in start..image.size by step {
+    if at < free_from { continue }
+    sample = image.slice(at, at + 2 * step) else break
+    nearby = image[at + 1..].first_items(min(window / 2, max_period) + sample.size - 1)
+    period = 1 + (nearby.find_bytes(sample) else continue)
+    before = image[free_from..at].common_suffix(image[..at + period]).size
+    length = before + period + image[at..].common_prefix(image[at + period..]).size
+    if length >= max(4 * step, 2 * period) {
+      runs.push(Run { at: at - before, length, period })
+      free_from = at - before + length
+    }
   }
 
   runs
@@ -27,17 +41,14 @@ fn long_runs(image: [u8], start: Size, window: Window) -> List<Run> {
 pub fn added(update: Update, pieces: [Piece]) -> List<Run> {
   long_runs(update.new_image, 0, update.window).filter(run => {
     piece = pieces.get(pieces.partition_point(it => it.at <= run.at) - 1) else return true
-    run.at + run.length > piece.end()
-      or not update.old_image[run.at + piece.shift..].starts_with(
-        update.new_image[run.at..][..run.length]
-      )
+    not piece.keeps(update, run.at, run.end())
   })
 }
 
 // Replaces the padding in `next`, from `start` on, with whatever is cheap to copy from the flash.
 pub fn leave_out(edit next: [u8], start: Size, flash: [u8], window: Window) {
   for run in long_runs(next, start, window) {
-    for at in run.at..run.at + run.length {
+    for at in run.at..run.end() {
       if (flash.get(at) else flash.get(at - window / 2)) is some(byte) { next[at] = byte }
     }
   }
@@ -45,13 +56,33 @@ pub fn leave_out(edit next: [u8], start: Size, flash: [u8], window: Window) {
 
 // Puts a seed within reach of every part of these runs. The last pass restores what they cover.
 pub fn plant_seeds(edit image: [u8], runs: [Run], update: Update) {
-  size = min(seed_size(update.window), image.size)
+  for_each_part(runs, update.window, part => {
+    plant(edit image, part, part.middle(seed_size(update.window)), update)
+  })
+}
+
+// Cuts runs into equal parts that one seed reaches all of. Each has at least one period.
+fn for_each_part(runs: [Run], window: Window, visit: fn(Run)) {
   for run in runs {
-    for part in 0..run.length.ceil_div(update.window) {
-      start = part * update.window
-      middle = run.at + start + min(run.length - start, update.window) / 2
-      at = min(middle, image.size - size)
-      image[at..at + size].fill(update.new_image[run.at])
+    count = run.length.ceil_div(window)
+    for number in 0..count {
+      start = number * (run.length / count) + min(number, run.length % count)
+      length = run.length / count + Int(number < run.length % count)
+      visit(Run { ..run, at: run.at + start, length })
     }
+  }
+}
+
+// Returns whole periods around the run's middle, with at least this many bytes.
+fn Run.middle(self, size: Size) -> Run {
+  length = size.round_up(@period)
+  Run { ..self, at: max(@at + (@length - length) / 2, 0), length }
+}
+
+// If the image is still too short for the seed, that goes at its end.
+fn plant(edit image: [u8], part: Run, seed: Run, update: Update) {
+  end = min(seed.end(), image.size)
+  for at in max(end - seed.length, 0)..end {
+    image[at] = update.new_image[part.at + (at - part.at).floor_mod(part.period)]
   }
 }

@@ -128,7 +128,8 @@ test "an image that's padded to a larger size gets the passes that spread its pa
 
 test "new padding is nearly as cheap as it is to copy from padding far away" {
   var rng = random.new(1)
-  (code, padding) = (rng.bytes(100_000), List.filled(30_000, u8(0xff)))
+  word = u32(each(0xffff_ffff, 0xdead_beef)).be_bytes()
+  (code, padding) = (rng.bytes(100_000), repeated(word, 30_000))
   (window, size, passes) =
     each((256, 3000, 24), (4096, 4000, 2), (4096, 6000, 3), (16_384, 20_000, 3))
   place = each(0, 50_000)

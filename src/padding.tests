@@ -1,0 +1,41 @@
+import random
+
+fn repeated(word: [u8], size: Size) -> List<u8> { List.filled_by(size, at => word[at % word.size]) }
+
+test "a run is found from its first byte to its last, if it's long enough and repeats in reach" {
+  (period, length, window, is_found) = each(
+    (1, 512, 4096, true),
+    (1, 511, 4096, false),
+    (4, 512, 4096, true),
+    (3, 9001, 4096, true),
+    (1024, 2048, 4096, true),
+    (1025, 9000, 4096, false),
+    (32, 9000, 64, true),
+    (33, 9000, 64, false),
+  )
+
+  var rng = random.new(1)
+  at = each(0, 1, 127, 1000)
+  image = concat([rng.bytes(at), repeated(rng.bytes(period), length), rng.bytes(each(0, 300))])
+  expect long_runs(image, 0, window) == if is_found { [Run { at, length, period }] } else { [] }
+}
+
+type SmallWindow = Int where 1 <= it <= 300
+
+test "runs repeat as they say, and their seeds can be planted in an image of any size" (
+  stretches: List<(List<u8>, u8)>,
+  window: SmallWindow,
+  flash_size: u16,
+) {
+  image = stretches.flat_map(((word, count)) => repeated(word, word.size * count))
+  runs = long_runs(image, 0, window)
+  var end = 0
+  for run in runs {
+    expect run.at >= end and run.length >= 2 * run.period
+    expect image[run.at..run.end()] == repeated(image[run.at..][..run.period], run.length)
+    end = run.end()
+  }
+
+  var flash = List.filled(flash_size, u8(0))
+  plant_seeds(edit flash, runs, Update { old_image: [], new_image: image, window })
+}
