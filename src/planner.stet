@@ -4,15 +4,12 @@ import ./format
 import ./framing { ChunkSize, PassCount }
 import ./mover { Mover, Plan }
 import ./packer { Packer }
-import ./padding
+import ./padding { Run }
 import ./scanner { Reach }
 import ./update { Update }
 
 // About what a pass costs, for its header and a chunk of copies.
 const pass_cost = 100
-
-// A copy of fewer bytes saves next to nothing.
-const min_padding = 8
 
 // Returns the plan with the smallest patch, of a few that it tries. A tie goes to fewer passes.
 pub fn plan(update: Update, chunk_size: ChunkSize, max_passes: PassCount) -> Plan {
@@ -20,12 +17,13 @@ pub fn plan(update: Update, chunk_size: ChunkSize, max_passes: PassCount) -> Pla
 
   if max_passes == 1 { return Plan {} }
   pieces = aligner.align(update, Reach.of(update.window, max_passes))
-  var counts = counts_to_try(update, pieces, max_passes)
+  runs = padding.added(update, pieces)
+  var counts = counts_to_try(update, pieces, runs, max_passes)
 
-  // If one pass reaches everything, a second is only for seeds, and never for just one block.
+  // If one pass reaches everything, a second is only for seeds, and never for just one short block.
   is_only_for_seeds = counts.is_empty()
   if is_only_for_seeds {
-    if adds_one_block(update, pieces) or padding.added(update, pieces).is_empty() { return Plan {} }
+    if runs.is_empty() or adds_one_short_block(update, pieces) { return Plan {} }
     counts.push(2)
   }
 
@@ -49,24 +47,31 @@ pub fn plan(update: Update, chunk_size: ChunkSize, max_passes: PassCount) -> Pla
   if best_size < pass_size(update, chunk_size) { best } else { Plan {} }
 }
 
-// Whether the pieces follow on from each other in the old image, and the new one has more.
-fn adds_one_block(update: Update, pieces: [Piece]) -> Bool {
-  last = pieces.last() else return true
+// Whether the new image is the start of the old one, with one block added that one pass reaches.
+fn adds_one_short_block(update: Update, pieces: [Piece]) -> Bool {
   kept = pieces.sum(piece => piece.length)
-  pieces.size <= 2 and kept == last.end() + last.shift and kept < update.new_image.size
+  old_end = pieces.last().map(last => last.end() + last.shift) else 0
+  pieces.size <= 2
+    and kept == old_end
+    and 0 < update.new_image.size - kept <= Reach.of(update.window, 1).behind
 }
 
 // Only a count that's the fewest to reach something is worth a try. The last few bytes may not pay
 // for their passes, so one try is the count that seems to save most. The other reaches everything,
 // since a short piece of padding can save much more than its size.
-fn counts_to_try(update: Update, pieces: [Piece], max_passes: PassCount) -> List<PassCount> {
+fn counts_to_try(
+  update: Update,
+  pieces: [Piece],
+  runs: [Run],
+  max_passes: PassCount,
+) -> List<PassCount> {
   claim every count in result { count <= max_passes }
 
-  var tries = List<(PassCount, Int)>(), reached = reached_by(update, pieces, 1)
+  var tries = List<(PassCount, Int)>(), reached = reached_by(update, pieces, runs, 1)
   for count in 2..=max_passes {
     invariant every it in tries { it.0 <= max_passes }
 
-    more = reached_by(update, pieces, count)
+    more = reached_by(update, pieces, runs, count)
     if more > reached { tries.push((count, more - count * pass_cost)) }
     reached = more
   }
@@ -77,19 +82,13 @@ fn counts_to_try(update: Update, pieces: [Piece], max_passes: PassCount) -> List
   counts
 }
 
-fn reached_by(update: Update, pieces: [Piece], pass_count: PassCount) -> Int {
+fn reached_by(update: Update, pieces: [Piece], runs: [Run], pass_count: PassCount) -> Int {
   reach = Reach.of(update.window, pass_count)
   moved = pieces.sum(piece => if reach.has(piece.shift) { piece.matched } else { 0 })
-  moved + min(padding_added(update), reach.behind)
-}
 
-// How much longer the new image is, if both end in the same padding. A pass can only copy that as
-// far beyond the end of its old image as the window reaches.
-fn padding_added(update: Update) -> Size {
-  ending = update.old_image.last_items(min_padding)
-  is_padding = ending.size == min_padding and ending.all(byte => byte == ending[0])
-  if not (is_padding and update.new_image.ends_with(ending)) { return 0 }
-  max(update.new_image.size - update.old_image.size, 0)
+  // A pass can only copy padding as far beyond the end of its old image as the window reaches.
+  old_end = update.old_image.size
+  moved + runs.sum(run => max(min(run.end(), old_end + reach.behind) - max(run.at, old_end), 0))
 }
 
 // The size of the file that maker.stet makes from a plan of several passes.

@@ -160,6 +160,19 @@ test "one block of padding takes one pass if that reaches" {
   expect summary_of(job, 32).pass_count == 1
 }
 
+test "one block of padding that's longer than a pass reaches is made from seeds" {
+  var rng = random.new(1)
+  (size, passes) = each((2048, 1), (2049, 2))
+  old_image = List.filled(1000, u8(0xff)) + rng.bytes(30_000)
+  job = Update {
+    old_image,
+    new_image: old_image[..20_000] + List.filled(size, u8(0xff)),
+    window: 4096,
+  }
+
+  expect summary_of(job, 32).pass_count == passes
+}
+
 // Code whose edits keep its order. Most add or remove a few bytes, and some a large block.
 data Release {
   seed: u64,
