@@ -9,14 +9,16 @@ from pathlib import Path
 misses = []
 
 
-def check(name, old, new, limit, *options):
+def check(name, old, new, limit, *options, passes=None):
     Path("old").write_bytes(old)
     Path("new").write_bytes(new)
     command = [os.environ["PROGRAM"], *"old new -w 4096 --passes 32 -o patch".split(), *options]
-    subprocess.check_output(command)
+    report = subprocess.check_output(command, text=True)
     size = Path("patch").stat().st_size
     if size > limit:
         misses.append(f"{name}: {size} bytes, where the limit is {limit}")
+    if passes and not report.endswith(f"passes: {passes}\n"):
+        misses.append(f"{name}: {report.splitlines()[-1]}, where {passes} are the fewest that reach")
 
 
 def noise(seed, size):
@@ -32,5 +34,12 @@ check("grows up to a new signature", signed, code.ljust(65472, FF) + noise(8, 64
 check("padded with a word", code + word * 692, code + word * 8884, 8442)
 check("padded for the first time", boot + code, (boot + code).ljust(65536, FF), 9411)
 check("only loses its end", build, build[:131172], 4794, "--page-size", "16384")
+
+sections = code.ljust(32768, FF) + noise(2, 60000)
+check("drops its last section", sections.ljust(131072, FF), code.ljust(131072, FF), 15855)
+block, table = noise(2, 20000), noise(3, 200) * 150
+split = code + FF * 2768 + block + FF * 30000
+check("loses a block from its padding", split, code + FF * 32768, 5185, passes=10)
+check("gains a block before a table", code + table, code + block + table, 27451, passes=10)
 
 assert not misses, "\n".join(misses)
