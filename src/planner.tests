@@ -294,3 +294,62 @@ test "a release whose padding grows is within the limit, whatever it's made of o
     passes,
   )
 }
+
+type RecordSize = Int where 1 <= it <= 1500
+
+// A record of one byte or a word makes padding, and a longer one a table.
+test "one block beside padding or equal records takes the fewest passes that reach" (
+  seed: u64,
+  window: PaddingWindow,
+  passes: SeveralPasses,
+  record_size: RecordSize,
+  size_before: u8,
+  is_added: Bool,
+) {
+  set_time_limit(120s)
+  var rng = random.new(seed)
+  record = rng.bytes(record_size)
+  start = rng.bytes(10_000) + repeated(record, Int(size_before) * 16)
+  end = repeated(record, 60_000)
+  (short, long) = (start + end, concat([start, rng.bytes(passes * ((window - 1) / 2)), end]))
+  (old_image, new_image) = if is_added { (short, long) } else { (long, short) }
+  summary = expect_within_limit(Update { old_image, new_image, window }, passes)
+
+  // In one pass, a short gap can be filled from the records on each side of it.
+  expect summary.pass_count == passes or (summary.pass_count == 1 and not is_added)
+}
+
+test "a block before a closing table is within the limit, even if more has changed" (
+  seed: u64,
+  window: PaddingWindow,
+  passes: SeveralPasses,
+  record_size: RecordSize,
+  trailer: Trailer,
+) {
+  set_time_limit(120s)
+  var rng = random.new(seed)
+  (code, records) = (rng.bytes(10_000), repeated(rng.bytes(record_size), 30_000))
+  (old_trailer, new_trailer) = trailer.versions(edit rng)
+  old_image = concat(["v1", code, records, old_trailer])
+  new_image = concat(["v2", code, rng.bytes(passes * (window / 2)), records, new_trailer])
+  _ = expect_within_limit(Update { old_image, new_image, window }, passes)
+}
+
+test "a padded image that drops a section is within the limit" (
+  seed: u64,
+  window: PaddingWindow,
+  passes: SeveralPasses,
+  word_size: WordSize,
+  padding_before: u8,
+  padding_after: u16,
+  trailer: Trailer,
+) {
+  set_time_limit(120s)
+  var rng = random.new(seed)
+  (word, section) = (rng.bytes(word_size), rng.bytes(passes * ((window - 1) / 2)))
+  start = rng.bytes(10_000) + repeated(word, Int(padding_before) * 16)
+  (old_trailer, new_trailer) = trailer.versions(edit rng)
+  old_image = concat([start, section, repeated(word, padding_after), old_trailer])
+  new_image = concat([start, repeated(word, section.size + padding_after), new_trailer])
+  _ = expect_within_limit(Update { old_image, new_image, window }, passes)
+}
