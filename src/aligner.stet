@@ -25,6 +25,10 @@ pub fn Piece.keeps(self, update: Update, start: Size, end: Size) -> Bool {
 
 // The pieces are in order in both images, and don't overlap in either.
 pub fn align(update: Update, reach: Reach) -> List<Piece> {
+  if around_one_block(update) is some(sides) and sides.all(it => reach.has(it.shift)) {
+    return sides
+  }
+
   var chain = longest_chain(update, reach), pieces = List<Piece>()
   straighten(edit chain, update)
   for link in chain {
@@ -39,6 +43,21 @@ pub fn align(update: Update, reach: Reach) -> List<Piece> {
 
   widen(edit pieces, update)
   pieces
+}
+
+// Returns what's on each side of a block, if adding or removing that is the only change. Beside
+// padding or equal records, a search could find many other ways to line them up.
+fn around_one_block(update: Update) -> List<Piece>? {
+  (old_image, new_image) = (update.old_image, update.new_image)
+  before = new_image.common_prefix(old_image).size
+  after = new_image[before..].common_suffix(old_image[before..]).size
+  if before + after < min(old_image.size, new_image.size) { return none }
+
+  shift = old_image.size - new_image.size
+  [
+    Piece { at: 0, length: before, shift: 0, matched: before },
+    Piece { at: new_image.size - after, length: after, shift, matched: after },
+  ].filter(piece => piece.length > 0)
 }
 
 // A cell, where it may come from, and the link before it in its chain.

@@ -89,3 +89,11 @@ test "padding between sections stays where it is when the next section loses its
   expect pieces_of(concat([first, padding, second]), concat([first, padding, second[5000..]]))
     == [(0, 10_000, 0), (10_000, 1000, 5000)]
 }
+
+test "what's after one block is one piece, even if it's padding or equal records" {
+  record = noise(each(1, 4, 200, 3000), seed: 3)
+  (start, end) = (noise(1000) + record, List.filled_by(30_000, at => record[at % record.size]))
+  (short, long) = (start + end, concat([start, noise(20_000, seed: 2), end]))
+  expect pieces_of(long, short) == [(0, start.size, 0), (start.size, 30_000, 20_000)]
+  expect pieces_of(short, long) == [(0, start.size, 0), (start.size + 20_000, 30_000, -20_000)]
+}
