@@ -23,12 +23,16 @@ pub fn scan(update: Update, reach: Reach, key_size: Size) -> List<Match> {
   require key_size > 0
 
   places = Places.new(update.old_image, key_size)
-  var matches = List<Match>(), matched_to = 0, shift = 0
+  var matches = List<Match>(), matched_to = 0, shift = 0, left_off = 0
   for_each_key(update.new_image, key_size, (at, hash) => {
     if at < matched_to { return }
 
-    // The old image usually carries on near where it left off.
-    longest = longest_matches(update, reach, at, places.around(hash, at + shift), key_size)
+    // The old image usually carries on near where it left off, after as many bytes as have changed.
+    // If they were added instead, it carries on at once, and a table matches further from there.
+    var longest = longest_matches(update, reach, at, places.around(hash, at + shift), key_size)
+    min_length = longest.first().map(found => found.length + 1) else key_size
+    further = longest_matches(update, reach, at, places.around(hash, left_off), min_length)
+    if not further.is_empty() { longest = further }
     nearest = longest.min_by(found => (found.shift - shift).abs()) else return
     matched_to = at + nearest.length
 
@@ -37,7 +41,9 @@ pub fn scan(update: Update, reach: Reach, key_size: Size) -> List<Match> {
     matches.append(longest.filter(found => (found.shift - nearest.shift).abs() >= key_size))
 
     // A short match may be chance, and mustn't lead the search astray.
-    if nearest.length >= 2 * key_size { shift = nearest.shift }
+    if nearest.length >= 2 * key_size {
+      (shift, left_off) = (nearest.shift, matched_to + nearest.shift)
+    }
   })
 
   matches

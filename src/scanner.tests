@@ -36,6 +36,13 @@ test "bytes that are in two places get a match for each, starting with the neare
   ]
 }
 
+test "a table of equal records after an added block is found from its first record" {
+  (code, record) = (noise(100), noise(20, seed: 2))
+  records = List.filled(100, record).flat_map(it => copy it)
+  expect scan_between(code + records, concat([code, noise(900, seed: 3), records]), 32)
+    == [Match { at: 0, length: 100, shift: 0 }, Match { at: 1000, length: 2000, shift: -900 }]
+}
+
 type KeySize = Int where 1 <= it <= 40
 
 test "the matches are true ones, in order, long enough and in reach" (
