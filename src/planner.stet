@@ -18,33 +18,42 @@ pub fn plan(update: Update, chunk_size: ChunkSize, max_passes: PassCount) -> Pla
   if max_passes == 1 { return Plan {} }
   pieces = aligner.align(update, Reach.of(update.window, max_passes))
   runs = padding.added(update, pieces)
-  var counts = counts_to_try(update, pieces, runs, max_passes)
+  counts = counts_to_try(update, pieces, runs, max_passes)
 
-  // If one pass reaches everything, a second is only for seeds, and never for just one short block.
-  is_only_for_seeds = counts.is_empty()
-  if is_only_for_seeds {
-    if runs.is_empty() or adds_one_short_block(update, pieces) { return Plan {} }
-    counts.push(2)
+  // If one pass reaches everything, more are only for seeds, and never for just one short block.
+  if counts.is_empty() and (runs.is_empty() or adds_one_short_block(update, pieces)) {
+    return Plan {}
   }
 
-  tries = counts.map(pass_count => {
+  var tries = counts.map(pass_count => {
     reach = Reach.of(update.window, pass_count)
     Plan { pass_count, pieces: pieces.filter(piece => reach.has(piece.shift)) }
   })
 
-  sizes = tries.map(it => patch_size(update, chunk_size, it))
-  chosen = sizes.find_min_by(size => size) else return Plan {}
-  var best = copy tries[chosen], best_size = sizes[chosen]
+  var sizes = tries.map(it => patch_size(update, chunk_size, it))
 
-  // Seeds only add to the cost of padding that has more of it nearby.
-  with_seeds = Plan { ..best, seeded: padding.added(update, best.pieces) }
-  if not with_seeds.seeded.is_empty() {
-    size = patch_size(update, chunk_size, with_seeds)
-    if size < best_size { (best, best_size) = (with_seeds, size) }
+  // Seeds only add to the cost of padding that has more of it nearby, so they're just more tries.
+  moves = if sizes.find_min_by(size => size) is some(best) {
+    copy tries[best]
+  } else {
+    Plan { pieces }
   }
 
-  if is_only_for_seeds and best.seeded.is_empty() { return Plan {} }
-  if best_size < pass_size(update, chunk_size) { best } else { Plan {} }
+  with_seeds = plans_with_seeds(update, moves)
+  sizes.append(with_seeds.map(it => patch_size(update, chunk_size, it)))
+  tries.append(with_seeds)
+
+  chosen = sizes.find_min_by(size => size) else return Plan {}
+  if sizes[chosen] < pass_size(update, chunk_size) { tries[chosen] } else { Plan {} }
+}
+
+// Returns plans that make these moves, and make the new padding from seeds.
+fn plans_with_seeds(update: Update, moves: Plan) -> List<Plan> {
+  claim every it in result { it.pass_count == max(moves.pass_count, 2) }
+
+  seeded = padding.added(update, moves.pieces)
+  if seeded.is_empty() { return [] }
+  [Plan { ..moves, pass_count: max(moves.pass_count, 2), seeded }]
 }
 
 // Whether the new image is the start of the old one, with one block added that one pass reaches.
@@ -54,6 +63,7 @@ fn adds_one_short_block(update: Update, pieces: [Piece]) -> Bool {
   pieces.size <= 2
     and kept == old_end
     and 0 < update.new_image.size - kept <= Reach.of(update.window, 1).behind
+    and pieces.all(piece => piece.keeps(update, piece.at, piece.end()))
 }
 
 // Only a count that's the fewest to reach something is worth a try. The last few bytes may not pay

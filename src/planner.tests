@@ -152,6 +152,15 @@ test "padding that's pushed out of reach gets a second pass, even if no code has
   expect summary.pass_count == 2 and summary.patch_size < 3500 + 1000
 }
 
+test "padding that's left where a block was removed is made from seeds, if nothing lines it up" {
+  var rng = random.new(1)
+  (code, padding) = (rng.bytes(5000), List.filled(4618, u8(0xff)))
+  old_image = concat([code, padding[..45], rng.bytes(6208), padding])
+  new_image = concat([code[..772], "7 bytes", code[772..], padding[..45], padding])
+  summary = summary_of(Update { old_image, new_image, window: 4096 }, 32)
+  expect summary.pass_count == 2 and summary.patch_size < 600
+}
+
 test "one block of padding takes one pass if that reaches" {
   var rng = random.new(1)
   (code, padding) = (rng.bytes(20_000), List.filled(4000, u8(0)))
