@@ -41,7 +41,8 @@ test "of two parts that changed places, the larger is kept" {
 }
 
 test "new padding that's like the padding at the end doesn't hide the code between them" {
-  (code, padding) = (noise(9000), List.filled(each(8000, 20_000), u8(0xff)))
+  (code, word) = (noise(9000), noise(each(1, 3, 4, 16, 32), seed: 2))
+  padding = List.filled_by(each(8000, 20_000), at => word[at % word.size])
   expect pieces_of(code + padding, padding + code) == [(padding.size, 9000, -padding.size)]
 }
 

@@ -18,7 +18,7 @@ fn seed_size(window: Window) -> Size { min((4 * window).isqrt(), 128) }
 
 // Returns the runs from `start` on that are long enough to be worth a seed, and whose period a copy
 // reaches. It takes a sample at each step, and looks for that again just ahead.
-fn long_runs(image: [u8], start: Size, window: Window) -> List<Run> {
+pub fn long_runs(image: [u8], start: Size, window: Window) -> List<Run> {
   step = seed_size(window)
   var runs = List<Run>(), free_from = start
   for at in start..image.size by step {
