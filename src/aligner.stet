@@ -51,7 +51,7 @@ pub fn align(update: Update, reach: Reach) -> List<Piece> {
 
 // Returns what's on each side of a block, if adding or removing that is the only change. Beside
 // padding or equal records, a search could find many other ways to line them up.
-fn around_one_block(update: Update) -> List<Piece>? {
+pub fn around_one_block(update: Update) -> List<Piece>? {
   (old_image, new_image) = (update.old_image, update.new_image)
   before = new_image.common_prefix(old_image).size
   after = new_image[before..].common_suffix(old_image[before..]).size

@@ -140,10 +140,11 @@ test "any number of passes rebuilds the new image, on a device with just enough 
   chunk_size: SmallChunk,
   pass_count: framing.PassCount,
   has_seeds: Bool,
+  grows_seeds: Bool,
   spare: u8,
 ) {
   job = Update { old_image: images.old_image(), new_image: images.new_image(), window }
-  _ = make_and_replay(job, chunk_size, plan_for(job, pass_count, has_seeds))
+  _ = make_and_replay(job, chunk_size, Plan { ..plan_for(job, pass_count, has_seeds), grows_seeds })
   device = Device {
     flash_size: u32(job.larger_size() + spare),
     window_size: u32(window + spare),

@@ -11,8 +11,9 @@ import ./update { Hint, Image, Update }
 
 pub data Plan {
   pass_count: PassCount = 1,
-  pieces: List<Piece> = [],  // to bring within reach of their places
-  seeded: List<Run> = [],    // padding that the last pass is to make from seeds
+  pieces: List<Piece> = [],   // to bring within reach of their places
+  seeded: List<Run> = [],     // padding that the last pass is to make from seeds
+  grows_seeds: Bool = false,  // whether the last few passes move nothing, and only grow the seeds
 }
 
 pub type Mover {
@@ -21,6 +22,7 @@ pub type Mover {
   pub readonly passes_left: Size,
   pieces: List<Piece>,  // with shifts into `image`, and one at each end that starts out empty
   seeded: List<Run>,
+  growing_passes: Size,  // how many of the last passes move nothing
 }
   claim @image.size <= @update.larger_size()
   claim if @passes_left == 0 { @image == @update.new_image } else { @ends_with_image() }
@@ -47,6 +49,7 @@ pub fn Mover.new(update: Update, plan: Plan) -> Mover {
     passes_left: plan.pass_count,
     pieces,
     seeded: plan.seeded,
+    growing_passes: if plan.grows_seeds { padding.growing_passes } else { 0 },
   }
 }
 
@@ -61,7 +64,11 @@ pub fn Mover.next_pass(edit self) -> Update? {
 
   if @passes_left == 0 { return none }
   old_image = copy @image
-  hints = if @passes_left == 1 { @finish() } else { @slide_pieces() }
+  var hints = if @passes_left == 1 { @finish() } else { @slide_pieces() }
+  if @passes_left < @growing_passes {
+    hints = padding.growth_hints(@seeded, @update.window, @passes_left)
+  }
+
   Update { old_image, new_image: @image, window: @update.window, hints }
 }
 
@@ -79,8 +86,9 @@ fn Mover.slide_pieces(edit self) -> List<Hint> {
 
   claim @update == old @update and @passes_left == old @passes_left - 1
 
-  now = Reach.of(@update.window, 1)
-  later = Reach.of(@update.window, @passes_left - 1)
+  moves_left = max(@passes_left - @growing_passes, 0)
+  now = Reach.of(@update.window, min(moves_left, 1))
+  later = Reach.of(@update.window, max(moves_left - 1, 0))
   var read_to = @pieces[0].length, next = copy @image[..read_to], step = 0
   var hints = [Hint { at: 0, shift: 0 }].list()
   for number in 1..@pieces.size {
@@ -124,7 +132,12 @@ fn Mover.slide_pieces(edit self) -> List<Hint> {
     @pieces[number].shift -= step
   }
 
-  if @passes_left == 2 { padding.plant_seeds(edit next, @seeded, @update) }
+  if @passes_left - 1 <= @growing_passes {
+    padding.grow_seeds(edit next, @seeded, @update, @passes_left - 1)
+  } else if @passes_left == 2 {
+    padding.plant_seeds(edit next, @seeded, @update)
+  }
+
   @image = next
   @passes_left -= 1
   hints

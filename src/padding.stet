@@ -1,8 +1,9 @@
 // Makes new padding from a few bytes of it. A copy can't read what its own pass has written, so
 // padding with none near it would be inserted whole. Instead, the earlier passes only make room for
-// it, and the last of them plants seeds, which the last pass copies over and over.
+// it, and the last of them plants seeds, which the last pass copies over and over. Where there's a
+// lot of it, smaller seeds grow over several passes.
 import ./aligner { Piece }
-import ./update { Update, Window }
+import ./update { Hint, Update, Window }
 
 // Some bytes that repeat every `period`, such as one byte, a word or a record over and over.
 pub data Run { at: Size, length: Size, period: Size }
@@ -11,6 +12,14 @@ pub fn Run.end(self) -> Int { @at + @length }
 
 // This bounds the time that it takes to look for runs.
 const max_period = 1024
+
+// Seeds can start out smaller, and then get this many passes that each make them `growth` times as
+// long. The last of those makes the whole run.
+pub const growing_passes = 3
+const growth = 7
+
+// A copy of fewer bytes saves next to nothing.
+const min_growing_seed = 8
 
 // This balances a seed's own cost with that of its copies, at about four bytes each. The search
 // wouldn't find the start of a longer seed than 128 bytes.
@@ -61,6 +70,38 @@ pub fn plant_seeds(edit image: [u8], runs: [Run], update: Update) {
   })
 }
 
+// Growing pays for its passes if there's more padding than the others reach. In a small window, a
+// seed has no room to grow.
+pub fn is_worth_growing(runs: [Run], window: Window, pass_count: Size) -> Bool {
+  window >= growth.pow(growing_passes) and runs.sum(run => run.length) > pass_count * (window / 2)
+}
+
+// Gives the seeds the size that they have to have with this many passes left to grow them.
+pub fn grow_seeds(edit image: [u8], runs: [Run], update: Update, passes_left: Size) {
+  for_each_part(
+    runs,
+    update.window,
+    part => plant(edit image, part, part.grown(passes_left), update),
+  )
+}
+
+// Says where each seed's copies come from in a pass that grows it, since it may be too long for the
+// search to find its start.
+pub fn growth_hints(runs: [Run], window: Window, passes_left: Size) -> List<Hint> {
+  var hints = List<Hint>()
+  for_each_part(runs, window, part => {
+    (seed, grown) = (part.grown(passes_left + 1), part.grown(passes_left))
+    for number in -(growth / 2)..=growth / 2 {
+      distance = number * seed.length
+      hints.push(Hint { at: (seed.at + distance).clamp(grown.at, grown.end()), shift: -distance })
+    }
+
+    hints.push(Hint { at: grown.end(), shift: 0 })
+  })
+
+  hints.sorted_by(hint => hint.at)
+}
+
 // Cuts runs into equal parts that one seed reaches all of. Each has at least one period.
 fn for_each_part(runs: [Run], window: Window, visit: fn(Run)) {
   for run in runs {
@@ -77,6 +118,10 @@ fn for_each_part(runs: [Run], window: Window, visit: fn(Run)) {
 fn Run.middle(self, size: Size) -> Run {
   length = size.round_up(@period)
   Run { ..self, at: max(@at + (@length - length) / 2, 0), length }
+}
+
+fn Run.grown(self, passes_left: Size) -> Run {
+  @middle(max(@length.ceil_div(growth.pow(passes_left)), min_growing_seed))
 }
 
 // If the image is still too short for the seed, that goes at its end.

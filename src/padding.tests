@@ -37,5 +37,7 @@ test "runs repeat as they say, and their seeds can be planted in an image of any
   }
 
   var flash = List.filled(flash_size, u8(0))
-  plant_seeds(edit flash, runs, Update { old_image: [], new_image: image, window })
+  job = Update { old_image: [], new_image: image, window }
+  plant_seeds(edit flash, runs, job)
+  for passes_left in 1..=growing_passes { grow_seeds(edit flash, runs, job, passes_left) }
 }

@@ -39,7 +39,7 @@ pub fn plan(update: Update, chunk_size: ChunkSize, max_passes: PassCount) -> Pla
     Plan { pieces }
   }
 
-  with_seeds = plans_with_seeds(update, moves)
+  with_seeds = plans_with_seeds(update, moves, max_passes)
   sizes.append(with_seeds.map(it => patch_size(update, chunk_size, it)))
   tries.append(with_seeds)
 
@@ -48,12 +48,24 @@ pub fn plan(update: Update, chunk_size: ChunkSize, max_passes: PassCount) -> Pla
 }
 
 // Returns plans that make these moves, and make the new padding from seeds.
-fn plans_with_seeds(update: Update, moves: Plan) -> List<Plan> {
-  claim every it in result { it.pass_count == max(moves.pass_count, 2) }
+fn plans_with_seeds(update: Update, moves: Plan, max_passes: PassCount) -> List<Plan> {
+  require max_passes >= max(moves.pass_count, 2)
+
+  claim every it in result { it.pass_count <= max_passes }
 
   seeded = padding.added(update, moves.pieces)
   if seeded.is_empty() { return [] }
-  [Plan { ..moves, pass_count: max(moves.pass_count, 2), seeded }]
+  planted = Plan { ..moves, pass_count: max(moves.pass_count, 2), seeded }
+
+  // Growing the seeds takes more passes than reach, which one block never does.
+  longer = moves.pass_count + padding.growing_passes
+  if longer > max_passes
+      or not padding.is_worth_growing(seeded, update.window, planted.pass_count)
+      or aligner.around_one_block(update) is not none {
+    return [planted]
+  }
+
+  [planted, Plan { ..planted, pass_count: longer, grows_seeds: true }]
 }
 
 // Whether the new image is the start of the old one, with one block added that one pass reaches.

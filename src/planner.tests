@@ -161,6 +161,31 @@ test "padding that's left where a block was removed is made from seeds, if nothi
   expect summary.pass_count == 2 and summary.patch_size < 600
 }
 
+test "seeds grow if that pays for its passes, and there are passes to spare" {
+  var rng = random.new(1)
+  (window, size, max_passes, passes, limit) = each(
+    (4096, 4000, 32, 2, 600),
+    (4096, 8000, 32, 4, 700),
+    (4096, 60_000, 32, 4, 2000),
+    (4096, 60_000, 3, 2, 4100),
+    (65_536, 600_000, 32, 4, 3500),
+  )
+
+  word = u32(each(0xffff_ffff, 0xdead_beef)).be_bytes()
+  (start, end) = (rng.bytes(5000), rng.bytes(5000))
+  old_image = concat([start, rng.bytes(size), end])
+  job = Update { old_image, new_image: concat([start, repeated(word, size), end]), window }
+  summary = summary_of(job, max_passes)
+  expect summary.pass_count == passes and summary.patch_size < limit
+}
+
+test "one block of padding takes the fewest passes that reach, and no more to grow its seeds" {
+  var rng = random.new(1)
+  code = rng.bytes(20_000)
+  job = Update { old_image: code, new_image: code + List.filled(50_000, u8(0xff)), window: 4096 }
+  expect summary_of(job, 32).pass_count == 25
+}
+
 test "one block of padding takes one pass if that reaches" {
   var rng = random.new(1)
   (code, padding) = (rng.bytes(20_000), List.filled(4000, u8(0)))

@@ -116,6 +116,9 @@ check(old[:-100], old[: 15 * page + 1], 4096, page_size=page, fill=page - 101)
 check(build, old[: page + 1], 4096, page_size=page, fill=page - 1)
 check(build, build[2 * 2047 : -5000], 4096, max_passes=8, passes=2, page_size=4096, fill=902)
 
+# That fill is made from seeds that grow, in the four passes that it takes them.
+assert check(old[: 2 * page], old[: page + 1], 4096, 32, passes=4, page_size=page, fill=page - 1) < 4000
+
 # The slowest kind of input that we know of: every candidate in the window matches, but only briefly.
 size = 2 << 20
 assert check(b"\xff" * (5 * size // 4), b"\xff\xff\xff\xff\x01" * (size // 4), 4096) == size // 4
