@@ -71,7 +71,7 @@ def check(old, new, window, max_passes=None, passes=1, seconds=None, page_size=N
 
     patch = Path("patch").read_bytes()
     chunks = list(payloads(patch))
-    rest, larger_size = iter(chunks), max(len(old), len(new))
+    rest, larger_size = iter(chunks), max(len(old), len(new) + fill)
     if passes > 1:
         assert next(rest) == struct.pack("<4sBI", b"WBPM", passes, larger_size)
 
