@@ -1,7 +1,7 @@
 # Notes
 
 ## Open questions
-None.
+- Is it enough that only 0 shows a saved patch, if it's the applier's *helper* that's killed? Stet's runtime starts the applier from a helper process, the program's direct child. If that's killed, the runtime ends the whole program with 101 before rule 13 can be kept, and leaves the hidden file. The earlier patch stays. We count that as a run that's stopped before it can report.
 
 ## Rules that must always hold
 1. A copy never reads outside the image that its pass starts from, or outside the window around the byte that's being written.
@@ -29,7 +29,7 @@ None.
 - A device refuses a patch at its header if it has less window, chunk or flash space than the patch names. It may have more. Where the header has several chunks, the refusal may come as late as the last.
 - A header that's cut in any other way than README.md gives, or names a chunk size below 32, is refused as a bad header.
 - If the new image is shorter than the old one, a patch of one pass leaves the flash after it and its fill as it was. Several passes may change it, as far as the old image's end.
-- The limit of 10% plus 500 bytes a pass doesn't cover a second copy of a block, which counts as out of order. Nor does it cover one block of new padding that's no longer than one pass reaches, where the fewest passes win.
+- The limit of 10% plus 500 bytes a pass doesn't cover a second copy of a block, which counts as out of order. Nor does it cover one block of new padding that's no longer than one pass reaches, where the fewest passes win. README.md names the other kinds that miss it.
 - The firmware is told once when each pass has ended, the last or only one too. If its driver then fails, that's a failure of the flash.
 - An opening chunk that isn't the first chunk, or whose payload doesn't have 9 bytes, is a bad header. A pass after the last is refused as a bad operation.
 - The checksums and digests catch accidents, and not forgery. A patch isn't signed. So one whose count of passes was lowered, and whose checksums were then made again, is a valid patch to an image between passes.

@@ -63,12 +63,19 @@ The search is greedy, so a patch may not be the smallest possible.
 - So it can miss a longer move where even 64 bytes look alike, as in long runs of one value, or where it already has a match of 512 bytes. There, and in a window of over 65536, a larger window can still give a larger patch.
 
 With `--passes`:
-- One block that's added or removed takes the fewest passes that reach.
-- If the code keeps its order, and the passes reach it with one to spare, the patch is at most 10%, plus 500 bytes a pass, larger than with a window that reaches everything. That includes several edits, moves both ways, changed addresses and padded images.
+- One block that's added or removed takes the fewest passes that reach, beside padding or equal records too, unless one pass is smaller.
+- If the code keeps its order, and the passes reach it with one to spare, the patch is at most 10%, plus 500 bytes a pass, larger than with a window that reaches everything. That includes several edits, moves both ways, changed addresses and padded images. The passes that count are those that it takes to reach, or the patch's own if it has more.
 - Code that changed its order isn't moved. Of two parts that changed places, the larger is. The other is inserted, unless it happens to be in the window. So are added bytes that the old image has only somewhere else, such as a second copy of a function.
-- Padding that grows has to be in reach too, as if its far end had moved. New padding of one byte value, with none near it, is copied from a few bytes that an earlier pass plants. In a window of over 16384, that costs more than 500 bytes a pass. A single block of it that one pass reaches is inserted.
-- A move is found by stretches of 8 bytes or more that haven't changed. It can be missed in a table of a few values that has also changed all through. The worst that we've seen was twice the largest window's patch.
-- A build of 1 MiB takes about a second, and the slowest images of that size that we know of take five. `slow/passes.py` times those.
+- Padding is a byte, a word or a record over and over, and includes a fill. Padding that grows has to be in reach too, as if its far end had moved. With none near it, it's copied from a few bytes that an earlier pass plants. If there's a lot of it, up to three more passes may grow those first.
+- A build of 1 MiB takes about a second, and the slowest images of that size that we know of take five or six. `slow/passes.py` times those.
+
+These kinds of release can still miss the limit of 10%:
+- One whose only change is a block with new padding in it, no longer than one pass reaches. That takes one pass, and the block is inserted.
+- One with several short stretches of new padding and none near them, as when sections are aligned for the first time. A stretch is inserted if it has under 512 bytes, or somewhat fewer in a window below 4096.
+- One with new padding in a window of over 16384, where planting it can cost more than 500 bytes a pass.
+- One whose table gains more equal records, if each has more than 1024 bytes or half the window. They count as second copies.
+- One that changes both sides of a table of a few long, equal records. That can be lined up a record out.
+- One with a table of a few values that has changed all through, since a move is found by stretches of 8 bytes or more that haven't changed. The worst that we've seen was twice the largest window's patch.
 
 ## What's proved
 The proofs go by a description of a device, which is separate from the code that makes a patch. src/format.stet says how it reads the bytes, and src/meaning.stet what the operations do. Here, "the patch" is the bytes that are handed on to be saved. That the file on the disk holds just those bytes is only tested.
@@ -109,6 +116,6 @@ The C applier's output is compared with its pass's image after each chunk, and i
 - That the applier writes nothing for the wrong old image, and doesn't pass a wrong new one, even if its CRC-32 is right. Its SHA-256 is compared with Stet's on every run, and Stet's with Python's in a test.
 - That the applier doesn't pass an image from between passes, refuses a patch that it has no room for at the opening chunk, and refuses the bad headers above and any further pass. That it works with a driver that collects pages.
 - That allowing passes never gives a larger patch than one pass does. The command packs both ways and compares their sizes, and a test compares those with the files'. That a patch of one pass is the same with the option as without.
-- That the patch and the report are the same as for a file that holds the fill, and so the same as without `--page-size` if there's no fill. That leaving the option out gives no fill.
+- That the patch and the report are the same as for a file that holds the fill, and so the same as without `--page-size` if there's no fill. That leaving the option out gives no fill. That a unit's last page stays clear over a drawn series of updates.
 - That a chunk that's damaged, out of order or refused for any other reason changes nothing, and that the applier stays in its buffers when it's given hostile chunks or its flash fails.
-- That the matches are good ones, and all that's said above of a patch's size. The limit of twice is tried on drawn tables of two values, with drawn edits, and the limit of 10% on drawn releases.
+- That the matches are good ones, and all that's said above of a patch's size. The limit of twice is tried on drawn tables of two values, with drawn edits, and the limit of 10% on drawn releases, including ones whose padding grows, that drop a section, or that have a block beside padding or equal records.
