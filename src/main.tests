@@ -145,6 +145,41 @@ test "a block that's removed takes the fewest passes that reach, and each is one
       + "inserted literally: 0 of {600 - removed} bytes\npasses: {passes}\n"
 }
 
+test "code is copied if it has moved later by up to half the window" with scenarios {
+  (added, size, inserted) = each((32, 130, 32), (33, 229, 133))
+  expect report_on(letters[..100], "*".repeat(added) + letters[..100], "-w 64")
+    == "patch size: {size} bytes in 2 chunks\ninserted literally: {inserted} of {100 + added} bytes\n"
+}
+
+test "a block that's added takes the fewest passes that reach, even before equal records"
+    with scenarios {
+  records = letters[200..400].repeat(4)
+  (start, added, end, patch, inserted, passes) = each(
+    ("", 60, letters, "273 bytes in 5 chunks", "60 of 660", 2),
+    (letters[..200], 90, records, "408 bytes in 7 chunks", "90 of 1090", 3),
+  )
+
+  var rng = random.new(1)
+  block = List.filled_by(added, _ => u8(128 + rng.below(128)))
+  expect report_on(concat([start, end]), concat([start, block, end]), "-w 64 --passes 8")
+    == "patch size: {patch}\ninserted literally: {inserted} bytes\npasses: {passes}\n"
+}
+
+test "padding that replaces code is made from seeds, which grow if there's a lot of it"
+    with scenarios {
+  (size, max_passes, patch, inserted, passes) = each(
+    (3000, 2, "439 bytes in 5 chunks", "128 of 3600", 2),
+    (8000, 8, "586 bytes in 9 chunks", "24 of 8600", 4),
+  )
+
+  var rng = random.new(1)
+  (start, end) = (letters[..300], letters[300..])
+  old_image = concat([start, List.filled_by(size, _ => u8(128 + rng.below(128))), end])
+  new_image = concat([start, ".".repeat(size), end])
+  expect report_on(old_image, new_image, "-w 4096 --passes {max_passes}")
+    == "patch size: {patch}\ninserted literally: {inserted} bytes\npasses: {passes}\n"
+}
+
 test "if more passes don't reach or don't pay, the patch is the one without the option"
     with scenarios {
   (old_image, new_image, passes, size, inserted) = each(
@@ -533,10 +568,19 @@ test "a wrong command line changes no file" with scenarios {
   })
 }
 
-test "a missing image is reported" with scenarios {
+test "an image as --out is named in the error" with scenarios {
+  with_tool(() => {
+    outcome = run_command("old new -w 64 -o ./new")
+    expect outcome.exit_code == 2 and outcome.stdout == "" and outcome.stderr.contains("images")
+    expect read_file("old") == old_text and read_file("new") == new_text
+  })
+}
+
+test "a missing image is reported, and changes no file" with scenarios {
   with_tool(() => {
     expect run_command("old gone -w 64 -o patch")
       == CommandResult { exit_code: 1, stderr: "patchmaker: \"gone\": no such file or folder\n" }
+    expect read_file("old") == old_text and read_file("patch") == "an earlier patch"
   })
 }
 
