@@ -1,7 +1,8 @@
 // Lines the new image up with the old one. Passes can only slide code along, so this looks for the
 // most that the images share in the same order. Its answers are only hints.
 import ./padding
-import ./scanner { Reach }
+import ./reach { Reach }
+import ./scanner
 import ./update { Update }
 
 // Short keys find code whose addresses have changed. In padding and tables they match almost

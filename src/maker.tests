@@ -5,7 +5,7 @@ import ./aligner
 import ./applier { Device }
 import ./model { Images }
 import ./padding
-import ./scanner { Reach }
+import ./reach { Reach }
 import ./tables { Change, Table }
 
 with Fs, Disk, FileInfo, FileControl = FakeDisk.new()

@@ -6,7 +6,7 @@
 import ./aligner { Piece }
 import ./framing { PassCount }
 import ./padding { Run }
-import ./scanner { Reach }
+import ./reach { Reach }
 import ./update { Hint, Image, Update }
 
 pub data Plan {

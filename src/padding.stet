@@ -3,6 +3,7 @@
 // it, and the last of them plants seeds, which the last pass copies over and over. Where there's a
 // lot of it, smaller seeds grow over several passes.
 import ./aligner { Piece }
+import ./reach { Reach }
 import ./update { Hint, Update, Window }
 
 // Some bytes that repeat every `period`, such as one byte, a word or a record over and over.
@@ -29,11 +30,12 @@ fn seed_size(window: Window) -> Size { min((4 * window).isqrt(), 128) }
 // reaches. It takes a sample at each step, and looks for that again just ahead.
 pub fn long_runs(image: [u8], start: Size, window: Window) -> List<Run> {
   step = seed_size(window)
+  longest_period = min(Reach.of(window, 1).behind, max_period)
   var runs = List<Run>(), free_from = start
   for at in start..image.size by step {
     if at < free_from { continue }
     sample = image.slice(at, at + 2 * step) else break
-    nearby = image[at + 1..].first_items(min(window / 2, max_period) + sample.size - 1)
+    nearby = image[at + 1..].first_items(longest_period + sample.size - 1)
     period = 1 + (nearby.find_bytes(sample) else continue)
     before = image[free_from..at].common_suffix(image[..at + period]).size
     length = before + period + image[at..].common_prefix(image[at + period..]).size
@@ -56,9 +58,10 @@ pub fn added(update: Update, pieces: [Piece]) -> List<Run> {
 
 // Replaces the padding in `next`, from `start` on, with whatever is cheap to copy from the flash.
 pub fn leave_out(edit next: [u8], start: Size, flash: [u8], window: Window) {
+  behind = Reach.of(window, 1).behind
   for run in long_runs(next, start, window) {
     for at in run.at..run.end() {
-      if (flash.get(at) else flash.get(at - window / 2)) is some(byte) { next[at] = byte }
+      if (flash.get(at) else flash.get(at - behind)) is some(byte) { next[at] = byte }
     }
   }
 }
@@ -73,7 +76,8 @@ pub fn plant_seeds(edit image: [u8], runs: [Run], update: Update) {
 // Growing pays for its passes if there's more padding than the others reach. In a small window, a
 // seed has no room to grow.
 pub fn is_worth_growing(runs: [Run], window: Window, pass_count: Size) -> Bool {
-  window >= growth.pow(growing_passes) and runs.sum(run => run.length) > pass_count * (window / 2)
+  window >= growth.pow(growing_passes)
+    and runs.sum(run => run.length) > Reach.of(window, pass_count).behind
 }
 
 // Gives the seeds the size that they have to have with this many passes left to grow them.

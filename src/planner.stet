@@ -5,7 +5,7 @@ import ./framing { ChunkSize, PassCount }
 import ./mover { Mover, Plan }
 import ./packer { Packer }
 import ./padding { Run }
-import ./scanner { Reach }
+import ./reach { Reach }
 import ./update { Update }
 
 // About what a pass costs, for its header and a chunk of copies.

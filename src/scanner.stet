@@ -1,21 +1,13 @@
 // Finds parts of the new image in the old one, however far outside the window they are. Its answers
 // are only hints.
 import ./matcher { Match }
-import ./update { Update, Window }
+import ./reach { Reach }
+import ./update { Update }
 
 // How many places that begin alike are tried on each side of the expected one.
 const max_neighbors = 4
 
 const hash_base = 0x9e37_79b9_7f4a_7c15
-
-// The shifts that some number of passes can add up to.
-pub data Reach { behind: Size, ahead: Size }
-
-pub fn Reach.of(window: Window, pass_count: Size) -> Reach {
-  Reach { behind: pass_count * (window / 2), ahead: pass_count * ((window - 1) / 2) }
-}
-
-pub fn Reach.has(self, shift: Int) -> Bool { -@behind <= shift <= @ahead }
 
 // Returns matches of at least `key_size` bytes, in the new image's order. They don't overlap there,
 // except that bytes which the old image has in several places get a match for each.

@@ -10,12 +10,6 @@ fn scan_between(old_image: [u8], new_image: [u8], passes: Size, key_size: Size =
   scan(Update { old_image, new_image, window: 64 }, Reach.of(64, passes), key_size)
 }
 
-test "passes reach as far as the window does, each time" {
-  expect Reach.of(4096, 3) == Reach { behind: 6144, ahead: 6141 }
-  expect Reach.of(65, 2) == Reach { behind: 64, ahead: 64 }
-  expect Reach.of(1, 32) == Reach { behind: 0, ahead: 0 }
-}
-
 test "a move is found from its first byte, up to the reach and no further" {
   image = noise(2000)
   key_size = each(8, 32, 512)
