@@ -1,6 +1,6 @@
 // Lines the new image up with the old one. Passes can only slide code along, so this looks for the
 // most that the images share in the same order. Its answers are only hints.
-import ./padding
+import ./padding { Run }
 import ./reach { Reach }
 import ./scanner
 import ./update { Update }
@@ -11,9 +11,6 @@ const key_sizes = [8, 32, 128, 512, 2048, 8192, 32768]
 
 // The new image is lined up in cells of this size, each by its first byte.
 const cell_size = 8
-
-// What repeats at this distance or less is padding. A table of longer records counts as code.
-const max_word_size = 32
 
 // The new image's bytes from `at` on come from the old image's from `at + shift` on. Some of them
 // may have changed, and about `matched` haven't.
@@ -65,6 +62,14 @@ pub fn around_one_block(update: Update) -> List<Piece>? {
   ].filter(piece => piece.length > 0)
 }
 
+// Returns those of the new image's runs that no piece brings with it.
+pub fn new_padding(update: Update, pieces: [Piece], runs: [Run]) -> List<Run> {
+  runs.filter(run => {
+    piece = pieces.get(pieces.partition_point(it => it.at <= run.at) - 1) else return true
+    not piece.keeps(update, run.at, run.end())
+  })
+}
+
 // A cell, where it may come from, and the link before it in its chain.
 data Link { at: u32, source: u32, previous: u32? }
 
@@ -75,14 +80,12 @@ data Tip { link: u32, source: u32 }
 // ends the chain of n + 1 links that has used up the least of the old image.
 fn longest_chain(update: Update, reach: Reach) -> List<Link> {
   scans = key_sizes.map(key_size => scanner.scan(update, reach, key_size))
-  words =
-    padding.long_runs(update.new_image, 0, update.window).filter(run => run.period <= max_word_size)
+  words = padding.Words.new(update.new_image, update.window)
   var links = List<Link>(), tips = List<Tip>()
   for at in 0..update.new_image.size by cell_size {
-    // Padding fits in many places, and mustn't push code out of the chain. `widen` takes it in.
-    if update.new_image[..at].ends_with(update.new_image[at..].first_items(cell_size)) { continue }
-    last_begun = words.get(words.partition_point(run => run.at + cell_size <= at) - 1)
-    if last_begun is some(run) and at + cell_size <= run.end() { continue }
+    // A word over and over fits in many places, and mustn't push code out of the chain. `widen`
+    // takes it in. Padding of longer records is lined up cell by cell.
+    if words.carry_on_through(at, cell_size) { continue }
 
     sources = scans.flat_map(matches => {
       first = matches.partition_point(found => found.at + found.length <= at)

@@ -129,7 +129,8 @@ test "each chunk is fed before it's written, and none is written after a wrong o
 
 fn plan_for(job: Update, pass_count: framing.PassCount, has_seeds: Bool = false) -> Plan {
   pieces = aligner.align(job, Reach.of(job.window, pass_count))
-  Plan { pass_count, pieces, seeded: if has_seeds { padding.added(job, pieces) } else { [] } }
+  runs = if has_seeds { padding.long_runs(job.new_image, job.window) } else { [] }
+  Plan { pass_count, pieces, seeded: aligner.new_padding(job, pieces, runs) }
 }
 
 type TinyWindow = Int where 1 <= it <= 100

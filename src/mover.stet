@@ -7,6 +7,7 @@ import ./aligner { Piece }
 import ./framing { PassCount }
 import ./padding { Run }
 import ./reach { Reach }
+import ./seeds
 import ./update { Hint, Image, Update }
 
 pub data Plan {
@@ -49,7 +50,7 @@ pub fn Mover.new(update: Update, plan: Plan) -> Mover {
     passes_left: plan.pass_count,
     pieces,
     seeded: plan.seeded,
-    growing_passes: if plan.grows_seeds { padding.growing_passes } else { 0 },
+    growing_passes: if plan.grows_seeds { seeds.growing_passes } else { 0 },
   }
 }
 
@@ -66,7 +67,7 @@ pub fn Mover.next_pass(edit self) -> Update? {
   old_image = copy @image
   var hints = if @passes_left == 1 { @finish() } else { @slide_pieces() }
   if @passes_left < @growing_passes {
-    hints = padding.growth_hints(@seeded, @update.window, @passes_left)
+    hints = seeds.growth_hints(@seeded, @update.window, @passes_left)
   }
 
   Update { old_image, new_image: @image, window: @update.window, hints }
@@ -122,7 +123,7 @@ fn Mover.slide_pieces(edit self) -> List<Hint> {
     next.extend(added[..added_now])
     @pieces[number - 1].length += added_now
     if not @seeded.is_empty() {
-      padding.leave_out(edit next, next.size - added_now, @image, @update.window)
+      seeds.leave_out(edit next, next.size - added_now, @image, @update.window)
     }
 
     step = next_step
@@ -133,9 +134,9 @@ fn Mover.slide_pieces(edit self) -> List<Hint> {
   }
 
   if @passes_left - 1 <= @growing_passes {
-    padding.grow_seeds(edit next, @seeded, @update, @passes_left - 1)
+    seeds.grow(edit next, @seeded, @update, @passes_left - 1)
   } else if @passes_left == 2 {
-    padding.plant_seeds(edit next, @seeded, @update)
+    seeds.plant(edit next, @seeded, @update)
   }
 
   @image = next

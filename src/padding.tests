@@ -1,4 +1,6 @@
 import random
+import ./seeds
+import ./update { Update }
 
 fn repeated(word: [u8], size: Size) -> List<u8> { List.filled_by(size, at => word[at % word.size]) }
 
@@ -17,7 +19,17 @@ test "a run is found from its first byte to its last, if it's long enough and re
   var rng = random.new(1)
   at = each(0, 1, 127, 1000)
   image = concat([rng.bytes(at), repeated(rng.bytes(period), length), rng.bytes(each(0, 300))])
-  expect long_runs(image, 0, window) == if is_found { [Run { at, length, period }] } else { [] }
+  expect long_runs(image, window) == if is_found { [Run { at, length, period }] } else { [] }
+}
+
+test "words carry on from their second cell to their last whole one, and records don't" {
+  (period, length, cells) = each((4, 24, 2), (3, 24, 0), (3, 804, 99), (32, 800, 99), (33, 800, 0))
+  var rng = random.new(1)
+  image = concat([rng.bytes(80), repeated(rng.bytes(period), length), rng.bytes(80)])
+  words = Words.new(image, 4096)
+  for cell in 0..image.size / 8 {
+    expect words.carry_on_through(8 * cell, 8) == (10 < cell <= 10 + cells)
+  }
 }
 
 type SmallWindow = Int where 1 <= it <= 300
@@ -28,7 +40,7 @@ test "runs repeat as they say, and their seeds can be planted in an image of any
   flash_size: u16,
 ) {
   image = stretches.flat_map(((word, count)) => repeated(word, word.size * count))
-  runs = long_runs(image, 0, window)
+  runs = long_runs(image, window)
   var end = 0
   for run in runs {
     expect run.at >= end and run.length >= 2 * run.period
@@ -38,6 +50,6 @@ test "runs repeat as they say, and their seeds can be planted in an image of any
 
   var flash = List.filled(flash_size, u8(0))
   job = Update { old_image: [], new_image: image, window }
-  plant_seeds(edit flash, runs, job)
-  for passes_left in 1..=growing_passes { grow_seeds(edit flash, runs, job, passes_left) }
+  seeds.plant(edit flash, runs, job)
+  for passes_left in 1..=seeds.growing_passes { seeds.grow(edit flash, runs, job, passes_left) }
 }

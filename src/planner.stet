@@ -6,6 +6,7 @@ import ./mover { Mover, Plan }
 import ./packer { Packer }
 import ./padding { Run }
 import ./reach { Reach }
+import ./seeds
 import ./update { Update }
 
 // About what a pass costs, for its header and a chunk of copies.
@@ -17,7 +18,8 @@ pub fn plan(update: Update, chunk_size: ChunkSize, max_passes: PassCount) -> Pla
 
   if max_passes == 1 { return Plan {} }
   pieces = aligner.align(update, Reach.of(update.window, max_passes))
-  runs = padding.added(update, pieces)
+  all_runs = padding.long_runs(update.new_image, update.window)
+  runs = aligner.new_padding(update, pieces, all_runs)
   counts = counts_to_try(update, pieces, runs, max_passes)
 
   // If one pass reaches everything, more are only for seeds, and never for just one short block.
@@ -39,7 +41,7 @@ pub fn plan(update: Update, chunk_size: ChunkSize, max_passes: PassCount) -> Pla
     Plan { pieces }
   }
 
-  with_seeds = plans_with_seeds(update, moves, max_passes)
+  with_seeds = plans_with_seeds(update, moves, all_runs, max_passes)
   sizes.append(with_seeds.map(it => patch_size(update, chunk_size, it)))
   tries.append(with_seeds)
 
@@ -48,19 +50,19 @@ pub fn plan(update: Update, chunk_size: ChunkSize, max_passes: PassCount) -> Pla
 }
 
 // Returns plans that make these moves, and make the new padding from seeds.
-fn plans_with_seeds(update: Update, moves: Plan, max_passes: PassCount) -> List<Plan> {
+fn plans_with_seeds(update: Update, moves: Plan, runs: [Run], max_passes: PassCount) -> List<Plan> {
   require max_passes >= max(moves.pass_count, 2)
 
   claim every it in result { it.pass_count <= max_passes }
 
-  seeded = padding.added(update, moves.pieces)
+  seeded = aligner.new_padding(update, moves.pieces, runs)
   if seeded.is_empty() { return [] }
   planted = Plan { ..moves, pass_count: max(moves.pass_count, 2), seeded }
 
   // Growing the seeds takes more passes than reach, which one block never does.
-  longer = moves.pass_count + padding.growing_passes
+  longer = moves.pass_count + seeds.growing_passes
   if longer > max_passes
-      or not padding.is_worth_growing(seeded, update.window, planted.pass_count)
+      or not seeds.is_worth_growing(seeded, update.window, planted.pass_count)
       or aligner.around_one_block(update) is not none {
     return [planted]
   }
