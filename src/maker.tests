@@ -6,6 +6,7 @@ import ./applier { Device }
 import ./model { Images }
 import ./padding
 import ./reach { Reach }
+import ./seeds { SeedKind, Seeds }
 import ./tables { Change, Table }
 
 with Fs, Disk, FileInfo, FileControl = FakeDisk.new()
@@ -127,10 +128,15 @@ test "each chunk is fed before it's written, and none is written after a wrong o
   expect written == last_good and Session.open.calls.size == 1
 }
 
-fn plan_for(job: Update, pass_count: framing.PassCount, has_seeds: Bool = false) -> Plan {
+fn plan_for(
+  job: Update,
+  pass_count: framing.PassCount,
+  has_seeds: Bool = false,
+  kind: SeedKind = :full_size,
+) -> Plan {
   pieces = aligner.align(job, Reach.of(job.window, pass_count))
   runs = if has_seeds { padding.long_runs(job.new_image, job.window) } else { [] }
-  Plan { pass_count, pieces, seeded: aligner.new_padding(job, pieces, runs) }
+  Plan { pass_count, pieces, seeds: Seeds { runs: aligner.new_padding(job, pieces, runs), kind } }
 }
 
 type TinyWindow = Int where 1 <= it <= 100
@@ -141,11 +147,11 @@ test "any number of passes rebuilds the new image, on a device with just enough 
   chunk_size: SmallChunk,
   pass_count: framing.PassCount,
   has_seeds: Bool,
-  grows_seeds: Bool,
+  seed_kind: SeedKind,
   spare: u8,
 ) {
   job = Update { old_image: images.old_image(), new_image: images.new_image(), window }
-  _ = make_and_replay(job, chunk_size, Plan { ..plan_for(job, pass_count, has_seeds), grows_seeds })
+  _ = make_and_replay(job, chunk_size, plan_for(job, pass_count, has_seeds, seed_kind))
   device = Device {
     flash_size: u32(job.larger_size() + spare),
     window_size: u32(window + spare),

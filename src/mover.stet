@@ -5,16 +5,38 @@
 // a window that reaches everything, so it's only split between passes if it has to be.
 import ./aligner { Piece }
 import ./framing { PassCount }
-import ./padding { Run }
 import ./reach { Reach }
-import ./seeds
+import ./seeds { SeedKind, Seeds, growing_passes }
 import ./update { Hint, Image, Update }
 
 pub data Plan {
   pass_count: PassCount = 1,
-  pieces: List<Piece> = [],   // to bring within reach of their places
-  seeded: List<Run> = [],     // padding that the last pass is to make from seeds
-  grows_seeds: Bool = false,  // whether the last few passes move nothing, and only grow the seeds
+  pieces: List<Piece> = [],  // to bring within reach of their places
+  seeds: Seeds = Seeds {},
+}
+
+// What a pass does. The kinds come in this order, and only the last two write the new image.
+type PassKind =
+  | slide(later_slides: Size)
+  | slide_and_plant(later_slides: Size)
+  | grow
+  | finish_sliding
+  | finish_growing
+
+fn kind_of_pass(seed_kind: SeedKind, passes_after: Size) -> PassKind {
+  match seed_kind {
+    :full_size => match passes_after {
+      0 => :finish_sliding
+      1 => :slide_and_plant(later_slides: 1)
+      else => :slide(later_slides: passes_after)
+    }
+    :growing => match passes_after {
+      0 => :finish_growing
+      _ if passes_after < growing_passes => :grow
+      _ if passes_after == growing_passes => :slide_and_plant(later_slides: 0)
+      else => :slide(later_slides: passes_after - growing_passes)
+    }
+  }
 }
 
 pub type Mover {
@@ -22,8 +44,7 @@ pub type Mover {
   pub readonly image: Image,  // what the flash holds after the passes so far
   pub readonly passes_left: Size,
   pieces: List<Piece>,  // with shifts into `image`, and one at each end that starts out empty
-  seeded: List<Run>,
-  growing_passes: Size,  // how many of the last passes move nothing
+  seeds: Seeds,
 }
   claim @image.size <= @update.larger_size()
   claim if @passes_left == 0 { @image == @update.new_image } else { @ends_with_image() }
@@ -44,14 +65,7 @@ pub fn Mover.new(update: Update, plan: Plan) -> Mover {
   first = Piece { at: 0, length: 0, shift: 0, matched: 0 }
   last = Piece { at: end, length: 0, shift: update.old_image.size - end, matched: 0 }
   pieces = [first] + plan.pieces + [last]
-  Mover {
-    update,
-    image: update.old_image,
-    passes_left: plan.pass_count,
-    pieces,
-    seeded: plan.seeded,
-    growing_passes: if plan.grows_seeds { seeds.growing_passes } else { 0 },
-  }
+  Mover { update, image: update.old_image, passes_left: plan.pass_count, pieces, seeds: plan.seeds }
 }
 
 // Returns none once the new image has been written.
@@ -65,31 +79,41 @@ pub fn Mover.next_pass(edit self) -> Update? {
 
   if @passes_left == 0 { return none }
   old_image = copy @image
-  var hints = if @passes_left == 1 { @finish() } else { @slide_pieces() }
-  if @passes_left < @growing_passes {
-    hints = seeds.growth_hints(@seeded, @update.window, @passes_left)
+  passes_after = @passes_left - 1
+  hints = match kind_of_pass(@seeds.kind, passes_after) {
+    :slide(later_slides) => @slide(later_slides)
+    :slide_and_plant(later_slides) => {
+      piece_hints = @slide(later_slides)
+      @seeds.plant(edit @image, @update)
+      piece_hints
+    }
+    :grow => {
+      @seeds.grow(edit @image, @update, passes_after)
+      @seeds.growth_hints(@update.window, passes_after)
+    }
+    :finish_sliding => {
+      @image = @update.new_image
+      @pieces.map(piece => Hint { at: piece.at, shift: piece.shift })
+    }
+    :finish_growing => {
+      @image = @update.new_image
+      @seeds.growth_hints(@update.window, passes_after)
+    }
   }
 
+  @passes_left = passes_after
   Update { old_image, new_image: @image, window: @update.window, hints }
 }
 
-// Makes the last pass, and returns where the pieces are.
-fn Mover.finish(edit self) -> List<Hint> {
-  (@image, @passes_left) = (@update.new_image, 0)
-  @pieces.map(piece => Hint { at: piece.at, shift: piece.shift })
-}
-
-// Makes an earlier pass, and returns where the pieces are. No piece moves away from its place or
-// past it, and that includes the one at the end. So the image's size stays between the old one's
-// and the new one's.
-fn Mover.slide_pieces(edit self) -> List<Hint> {
+// Slides the pieces, and returns where they are. No piece moves away from its place or past it, and
+// that includes the one at the end. So the image's size stays between the old one's and the new
+// one's.
+fn Mover.slide(edit self, later_slides: Size) -> List<Hint> {
   require @passes_left > 1
 
-  claim @update == old @update and @passes_left == old @passes_left - 1
+  claim @update == old @update and @passes_left == old @passes_left
 
-  moves_left = max(@passes_left - @growing_passes, 0)
-  now = Reach.of(@update.window, min(moves_left, 1))
-  later = Reach.of(@update.window, max(moves_left - 1, 0))
+  (now, later) = (Reach.of(@update.window, 1), Reach.of(@update.window, later_slides))
   var read_to = @pieces[0].length, next = copy @image[..read_to], step = 0
   var hints = [Hint { at: 0, shift: 0 }].list()
   for number in 1..@pieces.size {
@@ -122,9 +146,8 @@ fn Mover.slide_pieces(edit self) -> List<Hint> {
     // What's added stays with the piece before it from now on.
     next.extend(added[..added_now])
     @pieces[number - 1].length += added_now
-    if not @seeded.is_empty() {
-      seeds.leave_out(edit next, next.size - added_now, @image, @update.window)
-    }
+    start = next.size - added_now
+    @seeds.leave_out_padding(edit next[start..], start, @image, @update.window)
 
     step = next_step
     hints.push(Hint { at: next.size, shift: step })
@@ -133,14 +156,7 @@ fn Mover.slide_pieces(edit self) -> List<Hint> {
     @pieces[number].shift -= step
   }
 
-  if @passes_left - 1 <= @growing_passes {
-    seeds.grow(edit next, @seeded, @update, @passes_left - 1)
-  } else if @passes_left == 2 {
-    seeds.plant(edit next, @seeded, @update)
-  }
-
   @image = next
-  @passes_left -= 1
   hints
 }
 

@@ -44,6 +44,13 @@ test "a change that moves nothing is left to the last pass" {
   expect images_from("aXb", "123aYb", 2, [(3, 1, -3), (5, 1, -3)]) == ["12aXb", "123aYb"]
 }
 
+test "seeds are planted before the last pass, or before the three that grow them" {
+  expect [3, 2, 1, 0].map(after => kind_of_pass(:full_size, after))
+    == [:slide(3), :slide(2), :slide_and_plant(1), :finish_sliding]
+  expect [4, 3, 2, 1, 0].map(after => kind_of_pass(:growing, after))
+    == [:slide(1), :slide_and_plant(0), :grow, :grow, :finish_growing]
+}
+
 type SmallWindow = Int where 1 <= it <= 100
 
 test "each pass starts from the last, stays in the flash and keeps every piece in reach" (

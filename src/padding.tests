@@ -1,5 +1,5 @@
 import random
-import ./seeds
+import ./seeds { SeedKind, Seeds }
 import ./update { Update }
 
 fn repeated(word: [u8], size: Size) -> List<u8> { List.filled_by(size, at => word[at % word.size]) }
@@ -50,6 +50,8 @@ test "runs repeat as they say, and their seeds can be planted in an image of any
 
   var flash = List.filled(flash_size, u8(0))
   job = Update { old_image: [], new_image: image, window }
-  seeds.plant(edit flash, runs, job)
-  for passes_left in 1..=seeds.growing_passes { seeds.grow(edit flash, runs, job, passes_left) }
+  for kind in SeedKind.all { Seeds { runs, kind }.plant(edit flash, job) }
+  for passes_after in 1..seeds.growing_passes {
+    Seeds { runs, kind: :growing }.grow(edit flash, job, passes_after)
+  }
 }

@@ -6,7 +6,7 @@ import ./mover { Mover, Plan }
 import ./packer { Packer }
 import ./padding { Run }
 import ./reach { Reach }
-import ./seeds
+import ./seeds { Seeds }
 import ./update { Update }
 
 // About what a pass costs, for its header and a chunk of copies.
@@ -57,7 +57,7 @@ fn plans_with_seeds(update: Update, moves: Plan, runs: [Run], max_passes: PassCo
 
   seeded = aligner.new_padding(update, moves.pieces, runs)
   if seeded.is_empty() { return [] }
-  planted = Plan { ..moves, pass_count: max(moves.pass_count, 2), seeded }
+  planted = Plan { ..moves, pass_count: max(moves.pass_count, 2), seeds: Seeds { runs: seeded } }
 
   // Growing the seeds takes more passes than reach, which one block never does.
   longer = moves.pass_count + seeds.growing_passes
@@ -67,7 +67,7 @@ fn plans_with_seeds(update: Update, moves: Plan, runs: [Run], max_passes: PassCo
     return [planted]
   }
 
-  [planted, Plan { ..planted, pass_count: longer, grows_seeds: true }]
+  [planted, Plan { ..planted, pass_count: longer, seeds: Seeds { runs: seeded, kind: :growing } }]
 }
 
 // Whether the new image is the start of the old one, with one block added that one pass reaches.

@@ -6,54 +6,66 @@ import ./padding { Run }
 import ./reach { Reach }
 import ./update { Hint, Update, Window }
 
-// Seeds can start out smaller, and then get this many passes that each make them `growth` times as
-// long. The last of those makes the whole run.
+// The padding that's to be made from seeds. With no runs, there are none.
+pub data Seeds { runs: List<Run> = [], kind: SeedKind = :full_size }
+
+// Growing seeds start out smaller. They then get `growing_passes` that slide nothing, and each of
+// those makes them `growth_factor` times as long. The last makes the whole run.
+pub type SeedKind = full_size | growing
+
 pub const growing_passes = 3
-const growth = 7
+const growth_factor = 7
 
 // A copy of fewer bytes saves next to nothing.
 const min_growing_seed = 8
 
-// Replaces the padding in `next`, from `start` on, with whatever is cheap to copy from the flash.
-pub fn leave_out(edit next: [u8], start: Size, flash: [u8], window: Window) {
+// Growing pays for its passes if there's more padding than the others reach. In a small window, a
+// seed has no room to grow.
+pub fn is_worth_growing(runs: [Run], window: Window, pass_count: Size) -> Bool {
+  window >= growth_factor.pow(growing_passes)
+    and runs.sum(run => run.length) > Reach.of(window, pass_count).behind
+}
+
+// If there are seeds, this replaces the padding in `added` with whatever is cheap to copy from the
+// flash. A pass is about to write those bytes at `start`.
+pub fn Seeds.leave_out_padding(self, edit added: [u8], start: Size, flash: [u8], window: Window) {
+  if @runs.is_empty() { return }
   behind = Reach.of(window, 1).behind
-  for run in padding.long_runs(next[start..], window) {
-    for at in start + run.at..start + run.end() {
-      if (flash.get(at) else flash.get(at - behind)) is some(byte) { next[at] = byte }
+  for run in padding.long_runs(added, window) {
+    for at in run.at..run.end() {
+      if (flash.get(start + at) else flash.get(start + at - behind)) is some(byte) {
+        added[at] = byte
+      }
     }
   }
 }
 
-// Puts a seed within reach of every part of these runs. The last pass restores what they cover.
-pub fn plant(edit image: [u8], runs: [Run], update: Update) {
-  for_each_part(runs, update.window, part => {
-    put_seed(edit image, part, full_size_seed(part, update.window), update)
+// Puts a seed within reach of every part of the runs. The last pass restores what they cover.
+pub fn Seeds.plant(self, edit image: [u8], update: Update) {
+  for_each_part(@runs, update.window, part => {
+    seed = match @kind {
+      :full_size => part.middle(padding.seed_size(update.window))
+      :growing => growing_seed(part, growing_passes)
+    }
+
+    put_seed(edit image, part, seed, update)
   })
 }
 
-// Growing pays for its passes if there's more padding than the others reach. In a small window, a
-// seed has no room to grow.
-pub fn is_worth_growing(runs: [Run], window: Window, pass_count: Size) -> Bool {
-  window >= growth.pow(growing_passes)
-    and runs.sum(run => run.length) > Reach.of(window, pass_count).behind
-}
-
-// Gives the seeds the size that they have to have with this many passes left to grow them.
-pub fn grow(edit image: [u8], runs: [Run], update: Update, passes_left: Size) {
-  for_each_part(
-    runs,
-    update.window,
-    part => put_seed(edit image, part, growing_seed(part, passes_left), update),
-  )
+// Gives the seeds the size that they have to have with this many more passes to grow them.
+pub fn Seeds.grow(self, edit image: [u8], update: Update, passes_after: Size) {
+  for_each_part(@runs, update.window, part => {
+    put_seed(edit image, part, growing_seed(part, passes_after), update)
+  })
 }
 
 // Says where each seed's copies come from in a pass that grows it, since it may be too long for the
 // search to find its start.
-pub fn growth_hints(runs: [Run], window: Window, passes_left: Size) -> List<Hint> {
+pub fn Seeds.growth_hints(self, window: Window, passes_after: Size) -> List<Hint> {
   var hints = List<Hint>()
-  for_each_part(runs, window, part => {
-    (seed, grown) = (growing_seed(part, passes_left + 1), growing_seed(part, passes_left))
-    for number in -(growth / 2)..=growth / 2 {
+  for_each_part(@runs, window, part => {
+    (seed, grown) = (growing_seed(part, passes_after + 1), growing_seed(part, passes_after))
+    for number in -(growth_factor / 2)..=growth_factor / 2 {
       distance = number * seed.length
       hints.push(Hint { at: (seed.at + distance).clamp(grown.at, grown.end()), shift: -distance })
     }
@@ -76,10 +88,8 @@ fn for_each_part(runs: [Run], window: Window, visit: fn(Run)) {
   }
 }
 
-fn full_size_seed(part: Run, window: Window) -> Run { part.middle(padding.seed_size(window)) }
-
-fn growing_seed(part: Run, passes_left: Size) -> Run {
-  part.middle(max(part.length.ceil_div(growth.pow(passes_left)), min_growing_seed))
+fn growing_seed(part: Run, passes_after: Size) -> Run {
+  part.middle(max(part.length.ceil_div(growth_factor.pow(passes_after)), min_growing_seed))
 }
 
 // If the image is still too short for the seed, that goes at its end.
