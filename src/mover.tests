@@ -1,4 +1,5 @@
 import ./model { Images }
+import ./reach { Reach }
 
 // Returns what each pass writes, in a window that reaches two bytes each way.
 fn images_from(
@@ -70,7 +71,7 @@ test "each pass starts from the last, stays in the flash and keeps every piece i
     if passes_left == 0 { break }
 
     for number, piece in pieces {
-      shift = mover.pieces[number + 1].shift
+      shift = mover.slider.pieces[number + 1].shift
       expect -window <= 2 * (shifts[number] - shift) < window
       expect Reach.of(window, passes_left).has(shift)
       expect flash[piece.at + shift..][..piece.length]
