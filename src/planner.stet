@@ -12,66 +12,94 @@ import ./update { Update }
 // About what a pass costs, for its header and a chunk of copies.
 const pass_cost = 100
 
-// Returns the plan with the smallest patch, of a few that it tries. A tie goes to fewer passes.
+// A plan of several passes, and the size of its patch.
+data Trial { plan: Plan, size: Size }
+
+// Returns the plan with the smallest patch. It tries up to two that only slide code, then up to two
+// that add seeds to the better of those, and then one pass. A tie goes to fewer passes.
 pub fn plan(update: Update, chunk_size: ChunkSize, max_passes: PassCount) -> Plan {
   claim result.pass_count <= max_passes
 
   if max_passes == 1 { return Plan {} }
   pieces = aligner.align(update, Reach.of(update.window, max_passes))
-  all_runs = padding.long_runs(update.new_image, update.window)
-  runs = aligner.new_padding(update, pieces, all_runs)
-  counts = counts_to_try(update, pieces, runs, max_passes)
+  runs = padding.long_runs(update.new_image, update.window)
 
-  // If one pass reaches everything, more are only for seeds, and never for just one short block.
-  if counts.is_empty() and (runs.is_empty() or adds_one_short_block(update, pieces)) {
-    return Plan {}
+  var best: Trial? = none
+  try_each(edit best, sliding_plans(update, pieces, runs, max_passes), update, chunk_size)
+  sliding = best?.plan else Plan { pieces }
+  try_each(edit best, seeded_plans(update, sliding, runs, max_passes), update, chunk_size)
+
+  // One pass is only packed here if there's something to compare it with.
+  several = take best else return Plan {}
+  if several.size < pass_size(update, chunk_size) { several.plan } else { Plan {} }
+}
+
+// Keeps the first plan whose patch is the smallest.
+fn try_each(edit best: Trial?, take plans: List<Plan>, update: Update, chunk_size: ChunkSize) {
+  claim best == old best or (best is some(kept) and plans.has(kept.plan))
+
+  for plan in take plans {
+    size = patch_size(update, chunk_size, plan)
+    if best is some(kept) and kept.size <= size { continue }
+    best = Trial { plan, size }
   }
+}
 
-  var tries = counts.map(pass_count => {
+// Returns plans without seeds. There are none if more passes reach nothing that one doesn't.
+fn sliding_plans(
+  update: Update,
+  pieces: [Piece],
+  runs: [Run],
+  max_passes: PassCount,
+) -> List<Plan> {
+  claim every it in result { it.pass_count <= max_passes }
+
+  new_runs = aligner.new_padding(update, pieces, runs)
+  counts_to_try(update, pieces, new_runs, max_passes).map(pass_count => {
     reach = Reach.of(update.window, pass_count)
     Plan { pass_count, pieces: pieces.filter(piece => reach.has(piece.shift)) }
   })
-
-  var sizes = tries.map(it => patch_size(update, chunk_size, it))
-
-  // Seeds only add to the cost of padding that has more of it nearby, so they're just more tries.
-  moves = if sizes.find_min_by(size => size) is some(best) {
-    copy tries[best]
-  } else {
-    Plan { pieces }
-  }
-
-  with_seeds = plans_with_seeds(update, moves, all_runs, max_passes)
-  sizes.append(with_seeds.map(it => patch_size(update, chunk_size, it)))
-  tries.append(with_seeds)
-
-  chosen = sizes.find_min_by(size => size) else return Plan {}
-  if sizes[chosen] < pass_size(update, chunk_size) { tries[chosen] } else { Plan {} }
 }
 
-// Returns plans that make these moves, and make the new padding from seeds.
-fn plans_with_seeds(update: Update, moves: Plan, runs: [Run], max_passes: PassCount) -> List<Plan> {
-  require max_passes >= max(moves.pass_count, 2)
+// Returns plans that slide the same pieces, and make the new padding from seeds. They may lose to
+// the plan without, since seeds only add to the cost of padding that has more of it nearby.
+//
+// Users are promised that one added or removed block takes the fewest passes that reach. So where
+// seeds would give it more than that, they aren't tried, even if the patch would be smaller.
+fn seeded_plans(update: Update, sliding: Plan, runs: [Run], max_passes: PassCount) -> List<Plan> {
+  require max_passes >= max(sliding.pass_count, 2)
 
   claim every it in result { it.pass_count <= max_passes }
 
-  seeded = aligner.new_padding(update, moves.pieces, runs)
-  if seeded.is_empty() { return [] }
-  planted = Plan { ..moves, pass_count: max(moves.pass_count, 2), seeds: Seeds { runs: seeded } }
+  new_runs = aligner.new_padding(update, sliding.pieces, runs)
+  if new_runs.is_empty() { return [] }
 
-  // Growing the seeds takes more passes than reach, which one block never does.
-  longer = moves.pass_count + seeds.growing_passes
-  if longer > max_passes
-      or not seeds.is_worth_growing(seeded, update.window, planted.pass_count)
-      or aligner.around_one_block(update) is not none {
-    return [planted]
+  // Seeds are planted before the last pass, so they would turn one pass into two.
+  if sliding.pass_count == 1 and adds_short_block_to_old_start(update, sliding.pieces) { return [] }
+  full_size = Plan {
+    ..sliding,
+    pass_count: max(sliding.pass_count, 2),
+    seeds: Seeds { runs: new_runs, kind: :full_size },
   }
 
-  [planted, Plan { ..planted, pass_count: longer, seeds: Seeds { runs: seeded, kind: :growing } }]
+  // Growing them always takes more passes than sliding does.
+  pass_count = sliding.pass_count + seeds.growing_passes
+  may_grow = pass_count <= max_passes
+    and seeds.is_worth_growing(new_runs, update.window, full_size.pass_count)
+    and not differs_only_by_a_block(update)
+  if not may_grow { return [full_size] }
+
+  [full_size, Plan { ..sliding, pass_count, seeds: Seeds { runs: new_runs, kind: :growing } }]
 }
 
-// Whether the new image is the start of the old one, with one block added that one pass reaches.
-fn adds_one_short_block(update: Update, pieces: [Piece]) -> Bool {
+// The strict sense of "one block". It may be added or removed and have any size, but every other
+// byte has to be in both images.
+fn differs_only_by_a_block(update: Update) -> Bool { aligner.around_one_block(update) is not none }
+
+// The other sense of "one block". It has to be added, and be no longer than one pass reaches, but
+// the old image may also lose its end. That's how a short block looks in an image that's padded to
+// a fixed size, and how a short fill looks in one that's cut off.
+fn adds_short_block_to_old_start(update: Update, pieces: [Piece]) -> Bool {
   kept = pieces.sum(piece => piece.length)
   old_end = pieces.last().map(last => last.end() + last.shift) else 0
   pieces.size <= 2
