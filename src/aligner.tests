@@ -1,11 +1,6 @@
 import random
-import ./model { Images }
+import ./samples { Images, noise, repeated }
 import ./tables { Table }
-
-fn noise(size: Size, seed: u64 = 1) -> List<u8> {
-  var rng = random.new(seed)
-  rng.bytes(size)
-}
 
 // Returns where each piece is, its length and its shift.
 fn pieces_of(old_image: [u8], new_image: [u8]) -> List<(Int, Int, Int)> {
@@ -42,7 +37,7 @@ test "of two parts that changed places, the larger is kept" {
 
 test "new padding that's like the padding at the end doesn't hide the code between them" {
   (code, word) = (noise(9000), noise(each(1, 3, 4, 16, 32), seed: 2))
-  padding = List.filled_by(each(8000, 20_000), at => word[at % word.size])
+  padding = repeated(word, each(8000, 20_000))
   expect pieces_of(code + padding, padding + code) == [(padding.size, 9000, -padding.size)]
 }
 
@@ -52,7 +47,7 @@ test "any table that has moved far is one piece" (pattern: Table) {
 }
 
 test "the pieces are in reach, and in order in both images" (images: Images, passes: u8) {
-  job = Update { old_image: images.old_image(), new_image: images.new_image(), window: 16 }
+  job = images.update(16)
   reach = Reach.of(16, passes)
   var old_end = 0, new_end = 0
   for piece in align(job, reach) {
@@ -93,7 +88,7 @@ test "padding between sections stays where it is when the next section loses its
 
 test "what's after one block is one piece, even if it's padding or equal records" {
   record = noise(each(1, 4, 200, 3000), seed: 3)
-  (start, end) = (noise(1000) + record, List.filled_by(30_000, at => record[at % record.size]))
+  (start, end) = (noise(1000) + record, repeated(record, 30_000))
   (short, long) = (start + end, concat([start, noise(20_000, seed: 2), end]))
   expect pieces_of(long, short) == [(0, start.size, 0), (start.size, 30_000, 20_000)]
   expect pieces_of(short, long) == [(0, start.size, 0), (start.size + 20_000, 30_000, -20_000)]

@@ -1,8 +1,8 @@
 // These tests call the real C code.
 import crc
 import random
+import ./builds
 import ./framing { Framer }
-import ./model
 import ./ops { Op }
 import ./update { Update }
 
@@ -200,7 +200,7 @@ test "a device doesn't pass any other image that has the new one's CRC-32" (
   var rng = random.new(seed)
   update = Update { old_image: [], new_image: rng.bytes(size), window: 4 }
   var link = connect(update, Device { ..device, flash_size: u32(size) })
-  other = model.with_same_crc(update.new_image, edit rng)
+  other = builds.with_same_crc(update.new_image, edit rng)
   for piece in other.chunks(50) { _ = link.send([:insert(piece)]) }
   expect (take link.session).finish() fails :wrong_new_image
 }

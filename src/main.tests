@@ -7,7 +7,9 @@ import server/scenarios {
   run_command, write_file,
 }
 import ./applier { Applier, Device, Session }
+import ./builds
 import ./model
+import ./samples { Images }
 
 const old_text = "The quick brown fox jumps over the lazy dog"
 const new_text = "The quick red fox jumps over the lazy dog!"
@@ -307,7 +309,7 @@ test "a release that shrinks needs no more flash than the old image" with scenar
 type SmallPage = Int where 1 <= it <= 1200
 
 test "the patch is the one for a file with the fill, and leaves no old code in the last page" (
-  images: model.Images,
+  images: Images,
   page_size: SmallPage,
   passes: PassCount,
 ) with scenarios {
@@ -540,7 +542,7 @@ test "a device refuses a patch for any other image that has the same CRC-32" (
 ) with scenarios {
   var rng = random.new(seed)
   meant = rng.bytes(size)
-  expect_told_apart(meant, model.with_same_crc(meant, edit rng), new_text)
+  expect_told_apart(meant, builds.with_same_crc(meant, edit rng), new_text)
 }
 
 test "a wrong command line changes no file" with scenarios {

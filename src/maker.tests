@@ -3,9 +3,10 @@ import random
 import system { FakeDisk }
 import ./aligner
 import ./applier { Device }
-import ./model { Images }
+import ./model
 import ./padding
 import ./reach { Reach }
+import ./samples { Images, MediumWindow, SmallChunk, TinyWindow }
 import ./seeds { SeedKind, Seeds }
 import ./tables { Change, Table }
 
@@ -32,15 +33,12 @@ fn make_and_replay(job: Update, chunk_size: ChunkSize, plan: Plan = Plan {}) -> 
   summary
 }
 
-type SmallWindow = Int where 1 <= it <= 600
-type SmallChunk = Int where 32 <= it <= 200
-
 test "the C applier and a plain model both rebuild the new image" (
   images: Images,
-  window: SmallWindow,
+  window: MediumWindow,
   chunk_size: SmallChunk,
 ) {
-  job = Update { old_image: images.old_image(), new_image: images.new_image(), window }
+  job = images.update(window)
   _ = make_and_replay(job, chunk_size)
 }
 
@@ -58,13 +56,13 @@ fn apply_on(device: Device, job: Update) -> List<u8> {
 
 test "a device may have more window, chunk or flash than the patch names" (
   images: Images,
-  window: SmallWindow,
+  window: MediumWindow,
   chunk_size: SmallChunk,
   spare_window: u16,
   spare_chunk: u8,
   spare_flash: u8,
 ) {
-  job = Update { old_image: images.old_image(), new_image: images.new_image(), window }
+  job = images.update(window)
   _ = make_and_replay(job, chunk_size)
   device = Device {
     flash_size: u32(max(job.old_image.size, job.new_image.size) + spare_flash),
@@ -139,8 +137,6 @@ fn plan_for(
   Plan { pass_count, pieces, seeds: Seeds { runs: aligner.new_padding(job, pieces, runs), kind } }
 }
 
-type TinyWindow = Int where 1 <= it <= 100
-
 test "any number of passes rebuilds the new image, on a device with just enough flash or more" (
   images: Images,
   window: TinyWindow,
@@ -150,7 +146,7 @@ test "any number of passes rebuilds the new image, on a device with just enough 
   seed_kind: SeedKind,
   spare: u8,
 ) {
-  job = Update { old_image: images.old_image(), new_image: images.new_image(), window }
+  job = images.update(window)
   _ = make_and_replay(job, chunk_size, plan_for(job, pass_count, has_seeds, seed_kind))
   device = Device {
     flash_size: u32(job.larger_size() + spare),

@@ -1,4 +1,4 @@
-import random
+import ./samples { noise }
 import ./tables { Table }
 
 fn matches(old_image: [u8], new_image: [u8], window: update.Window) -> List<Match> {
@@ -10,11 +10,6 @@ fn matches(old_image: [u8], new_image: [u8], window: update.Window) -> List<Matc
   }
 
   all
-}
-
-fn noise(size: Size) -> List<u8> {
-  var rng = random.new(1)
-  rng.bytes(size)
 }
 
 test "an unchanged image is one match, even in the smallest window" {

@@ -1,7 +1,5 @@
-// A slow and obvious device, written from README.md's description of the format. It calls none of
+// Slow and obvious models of a device and of the fill, written from README.md. They call none of
 // the program's code.
-import crc
-import random
 
 pub data Replay { image: List<u8> = [], inserted: Int = 0 }
 
@@ -33,54 +31,6 @@ pub fn Replay.run(edit self, old_image: [u8], window: Int, payload: [u8]) {
     expect -window <= 2 * shift < window
     for _ in 0..length { @image.push(old_image[@image.size + shift]) }
   }
-}
-
-// Images that are generated apart have little in common, so a new one is built from the old one.
-pub type Edit = keep(u8) | skip(u8) | go_back(u8) | add(List<u8>) | pad(u8)
-
-pub data Images { seed: u64, old_size: OldSize, alphabet: Alphabet, edits: List<Edit> }
-pub type OldSize = Int where 0 <= it <= 1000
-pub type Alphabet = Int where 1 <= it <= 256
-
-pub fn Images.old_image(self) -> List<u8> {
-  var rng = random.new(@seed)
-  List.filled_by(@old_size, _ => u8(rng.below(@alphabet)))
-}
-
-pub fn Images.new_image(self) -> List<u8> {
-  old_image = @old_image()
-  var image = List<u8>(), at = 0
-  for change in @edits {
-    match change {
-      :keep(size) => {
-        kept = old_image[at..].first_items(size)
-        image.extend(kept)
-        at += kept.size
-      }
-      :skip(size) => at = min(at + size, old_image.size)
-      :go_back(size) => at = max(at - size, 0)
-      :add(bytes) => image.extend(bytes)
-      :pad(size) => image.grow_by(size, 0)
-    }
-  }
-
-  image + old_image[at..].first_items(100)
-}
-
-// Returns another image of the same size that a CRC-32 can't tell from this one. Any such image
-// differs by CRC-32's polynomial, added in one or more places.
-pub fn with_same_crc(image: [u8], edit rng: random.Rng) -> List<u8> {
-  require image.size >= 5
-
-  var other = copy image
-  for _ in 0..2 * rng.below(4) + 1 {  // An odd number of them can't cancel out.
-    start = rng.below(image.size - 4)
-    polynomial = u64(0x1_db71_0641) << rng.below(8)
-    for at in 0..5 { other[start + at] ^= polynomial.le_bytes()[at] }
-  }
-
-  expect other != image and crc.crc32(0, other) == crc.crc32(0, image)
-  other
 }
 
 pub data Pass { header: List<u8> = [], replay: Replay = Replay {} }

@@ -1,5 +1,5 @@
-import ./model { Images }
 import ./reach { Reach }
+import ./samples { Images, TinyWindow }
 
 // Returns what each pass writes, in a window that reaches two bytes each way.
 fn images_from(
@@ -52,14 +52,12 @@ test "seeds are planted before the last pass, or before the three that grow them
     == [:slide(1), :slide_and_plant(0), :grow, :grow, :finish_growing]
 }
 
-type SmallWindow = Int where 1 <= it <= 100
-
 test "each pass starts from the last, stays in the flash and keeps every piece in reach" (
   images: Images,
-  window: SmallWindow,
+  window: TinyWindow,
   pass_count: PassCount,
 ) {
-  job = Update { old_image: images.old_image(), new_image: images.new_image(), window }
+  job = images.update(window)
   pieces = aligner.align(job, Reach.of(window, pass_count))
   var mover = Mover.new(job, Plan { pass_count, pieces })
   var flash = copy job.old_image, shifts = pieces.map(piece => piece.shift)

@@ -1,4 +1,5 @@
-import ./model { Images, Replay }
+import ./model { Replay }
+import ./samples { Images }
 
 fn payloads(old_image: Str, new_image: Str, room: Room) -> List<List<u8>> {
   job = Update { old_image: old_image.bytes, new_image: new_image.bytes, window: 64 }
@@ -24,7 +25,7 @@ test "the payloads fit, and a plain model rebuilds the new image from them" (
   window: update.Window,
   room: SmallRoom,
 ) {
-  job = Update { old_image: images.old_image(), new_image: images.new_image(), window }
+  job = images.update(window)
   var packer = Packer.new(job), replay = Replay {}
   while packer.next_payload(room) is some(payload) {
     expect 1 <= payload.size <= room

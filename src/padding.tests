@@ -1,8 +1,7 @@
 import random
+import ./samples { SmallWindow, repeated }
 import ./seeds { SeedKind, Seeds }
 import ./update { Update }
-
-fn repeated(word: [u8], size: Size) -> List<u8> { List.filled_by(size, at => word[at % word.size]) }
 
 test "a run is found from its first byte to its last, if it's long enough and repeats in reach" {
   (period, length, window, is_found) = each(
@@ -31,8 +30,6 @@ test "words carry on from their second cell to their last whole one, and records
     expect words.carry_on_through(8 * cell, 8) == (10 < cell <= 10 + cells)
   }
 }
-
-type SmallWindow = Int where 1 <= it <= 300
 
 test "runs repeat as they say, and their seeds can be planted in an image of any size" (
   stretches: List<(List<u8>, u8)>,

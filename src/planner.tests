@@ -1,22 +1,19 @@
 import random
 import ./maker { Summary }
-import ./model { Images }
+import ./samples { Images, SmallChunk, TinyWindow, repeated }
 import ./tables { Table }
 
 fn summary_of(job: Update, max_passes: PassCount, chunk_size: ChunkSize = 1024) -> Summary {
   maker.make(job, chunk_size, plan(job, chunk_size, max_passes), _ => {})
 }
 
-type SmallWindow = Int where 1 <= it <= 100
-type SmallChunk = Int where 32 <= it <= 200
-
 test "a plan's size is worked out exactly" (
   images: Images,
-  window: SmallWindow,
+  window: TinyWindow,
   chunk_size: SmallChunk,
   pass_count: PassCount,
 ) {
-  job = Update { old_image: images.old_image(), new_image: images.new_image(), window }
+  job = images.update(window)
   chosen = Plan { pass_count, pieces: aligner.align(job, Reach.of(window, pass_count)) }
   size = if pass_count == 1 {
     pass_size(job, chunk_size)
@@ -29,11 +26,11 @@ test "a plan's size is worked out exactly" (
 
 test "several passes are used only if the patch is then smaller" (
   images: Images,
-  window: SmallWindow,
+  window: TinyWindow,
   chunk_size: SmallChunk,
   max_passes: PassCount,
 ) {
-  job = Update { old_image: images.old_image(), new_image: images.new_image(), window }
+  job = images.update(window)
   (one, allowed) = (summary_of(job, 1, chunk_size), summary_of(job, max_passes, chunk_size))
   expect allowed.pass_count <= max_passes
   expect if allowed.pass_count == 1 { allowed == one } else { allowed.patch_size < one.patch_size }
@@ -283,8 +280,6 @@ fn expect_within_limit(job: Update, passes: Int) -> Summary {
   expect summary.patch_size <= far.patch_size + allowance
   summary
 }
-
-fn repeated(word: [u8], size: Size) -> List<u8> { List.filled_by(size, at => word[at % word.size]) }
 
 // What follows an image's last padding or table.
 type Trailer = absent | kept(u8) | changed(u8)

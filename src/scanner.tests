@@ -1,10 +1,4 @@
-import random
-import ./model { Images }
-
-fn noise(size: Size, seed: u64 = 1) -> List<u8> {
-  var rng = random.new(seed)
-  rng.bytes(size)
-}
+import ./samples { Images, noise, repeated }
 
 fn scan_between(old_image: [u8], new_image: [u8], passes: Size, key_size: Size = 8) -> List<Match> {
   scan(Update { old_image, new_image, window: 64 }, Reach.of(64, passes), key_size)
@@ -32,7 +26,7 @@ test "bytes that are in two places get a match for each, starting with the neare
 
 test "a table of equal records after an added block is found from its first record" {
   (code, record) = (noise(100), noise(20, seed: 2))
-  records = List.filled(100, record).flat_map(it => copy it)
+  records = repeated(record, 100 * record.size)
   expect scan_between(code + records, concat([code, noise(900, seed: 3), records]), 32)
     == [Match { at: 0, length: 100, shift: 0 }, Match { at: 1000, length: 2000, shift: -900 }]
 }
