@@ -7,6 +7,20 @@ fn summary_of(job: Update, max_passes: PassCount, chunk_size: ChunkSize = 1024) 
   maker.make(job, chunk_size, plan(job, chunk_size, max_passes), _ => {})
 }
 
+// Expects README.md's limit on a patch's size. The passes that count are the patch's own, or those
+// that it takes to reach if a test gives more.
+fn expect_within_limit(
+  job: Update,
+  max_passes: PassCount = 32,
+  passes_to_reach: Int = 1,
+) -> Summary {
+  summary = summary_of(job, max_passes)
+  far = summary_of(Update { ..job, window: 1 << 20 }, 1)
+  allowance = far.patch_size / 10 + 500 * max(passes_to_reach, summary.pass_count)
+  expect summary.patch_size <= far.patch_size + allowance
+  summary
+}
+
 test "a plan's size is worked out exactly" (
   images: Images,
   window: TinyWindow,
@@ -134,10 +148,8 @@ test "new padding is nearly as cheap as it is to copy from padding far away" {
   old_image = code + padding
   new_image =
     concat([code[..place], block, padding[..size - block.size], code[place..], padding[size..]])
-  summary = summary_of(Update { old_image, new_image, window }, 32)
-  far = summary_of(Update { old_image, new_image, window: 1 << 20 }, 1)
+  summary = expect_within_limit(Update { old_image, new_image, window })
   expect summary.pass_count == passes
-  expect summary.patch_size <= far.patch_size + far.patch_size / 10 + 500 * passes
 }
 
 test "padding that's pushed out of reach gets a second pass, even if no code has moved far" {
@@ -252,10 +264,7 @@ test "with a pass to spare, a patch is within 10% and 500 bytes a pass of the la
   passes: PassesNeeded,
 ) {
   set_time_limit(120s)
-  job = release.update(passes)
-  summary = summary_of(job, passes + 1)
-  far = summary_of(Update { ..job, window: 1 << 20 }, 1)
-  expect summary.patch_size <= far.patch_size + far.patch_size / 10 + 500 * summary.pass_count
+  _ = expect_within_limit(release.update(passes), max_passes: passes + 1)
 }
 
 test "hundreds of small edits are each paid for once" {
@@ -270,15 +279,6 @@ test "hundreds of small edits are each paid for once" {
   summary = summary_of(Update { old_image, new_image, window: 4096 }, 6)
   far = summary_of(Update { old_image, new_image, window: 1 << 20 }, 1)
   expect summary.pass_count == 5 and summary.patch_size <= far.patch_size + 500
-}
-
-// README.md's limit, for a release that it takes this many passes to reach.
-fn expect_within_limit(job: Update, passes: Int) -> Summary {
-  summary = summary_of(job, 32)
-  far = summary_of(Update { ..job, window: 1 << 20 }, 1)
-  allowance = far.patch_size / 10 + 500 * max(passes, summary.pass_count)
-  expect summary.patch_size <= far.patch_size + allowance
-  summary
 }
 
 // What follows an image's last padding or table.
@@ -320,7 +320,7 @@ test "a release whose padding grows is within the limit, whatever it's made of o
   new_image = concat([boot, rng.bytes(added_code), code, repeated(word, old_size + growth)])
   _ = expect_within_limit(
     Update { old_image: old_image + old_trailer, new_image: new_image + new_trailer, window },
-    passes,
+    passes_to_reach: passes,
   )
 }
 
@@ -342,7 +342,7 @@ test "one block beside padding or equal records takes the fewest passes that rea
   end = repeated(record, 60_000)
   (short, long) = (start + end, concat([start, rng.bytes(passes * ((window - 1) / 2)), end]))
   (old_image, new_image) = if is_added { (short, long) } else { (long, short) }
-  summary = expect_within_limit(Update { old_image, new_image, window }, passes)
+  summary = expect_within_limit(Update { old_image, new_image, window }, passes_to_reach: passes)
 
   // In one pass, a short gap can be filled from the records on each side of it.
   expect summary.pass_count == passes or (summary.pass_count == 1 and not is_added)
@@ -361,7 +361,7 @@ test "a block before a closing table is within the limit, even if more has chang
   (old_trailer, new_trailer) = trailer.versions(edit rng)
   old_image = concat(["v1", code, records, old_trailer])
   new_image = concat(["v2", code, rng.bytes(passes * (window / 2)), records, new_trailer])
-  _ = expect_within_limit(Update { old_image, new_image, window }, passes)
+  _ = expect_within_limit(Update { old_image, new_image, window }, passes_to_reach: passes)
 }
 
 test "a padded image that drops a section is within the limit" (
@@ -380,5 +380,5 @@ test "a padded image that drops a section is within the limit" (
   (old_trailer, new_trailer) = trailer.versions(edit rng)
   old_image = concat([start, section, repeated(word, padding_after), old_trailer])
   new_image = concat([start, repeated(word, section.size + padding_after), new_trailer])
-  _ = expect_within_limit(Update { old_image, new_image, window }, passes)
+  _ = expect_within_limit(Update { old_image, new_image, window }, passes_to_reach: passes)
 }
