@@ -4,78 +4,80 @@ import random
 import sim
 import server/scenarios {
   CommandResult, check_all_or_nothing, check_concurrent, main_host, read_file, read_file_bytes,
-  run_command, write_file,
+  run_command,
 }
 import ./applier { Applier, Device, Session }
 import ./builds
 import ./model
 import ./samples { Images }
+import ./sessions { apply_on }
 
 const old_text = "The quick brown fox jumps over the lazy dog"
 const new_text = "The quick red fox jumps over the lazy dog!"
 
-fn with_tool(scene: fn()) {
-  files = [("old", old_text), ("new", new_text), ("empty", ""), ("patch", "an earlier patch")]
-  scenarios.run(main, autostart: false, files: files.map(x => (x.0, x.1.bytes)), scene)
+// The machine has the files "old" and "new", and an earlier patch.
+fn with_images(old_image: [u8], new_image: [u8], scene: fn()) {
+  files = [("old", old_image), ("new", new_image), ("patch", "an earlier patch".bytes)]
+  scenarios.run(main, autostart: false, files: files, scene)
+}
+
+fn with_tool(scene: fn()) { with_images(old_text, new_text, scene) }
+
+data Made { report: Text = "", patch: List<u8> = [] }
+
+// Runs the command on these images. It has to succeed, and print nothing but its report.
+fn make(old_image: [u8], new_image: [u8], options: Str) -> Made {
+  var made = Made {}
+  with_images(old_image, new_image, () => {
+    outcome = run_command("old new -o patch {options}")
+    expect outcome == CommandResult { stdout: outcome.stdout }
+    patch = read_file_bytes("patch") else panic("the patch is missing")
+    made = Made { report: outcome.stdout, patch }
+  })
+
+  made
 }
 
 test "it saves a patch, and reports its size and the literal bytes" with scenarios {
+  out = each("patch", "fresh")
   with_tool(() => {
-    expect run_command("old new --window 64 --out patch") == CommandResult {
+    expect run_command("old new --window 64 --out {out}") == CommandResult {
       stdout: "patch size: 104 bytes in 2 chunks\ninserted literally: 4 of 42 bytes\n",
     }
 
-    patch = read_file_bytes("patch") else panic("the patch is missing")
+    patch = read_file_bytes("{out}") else panic("the patch is missing")
     expect patch.size == 104
     expect model.apply_patch(old_text, 64, patch).image() == new_text.bytes
   })
 }
 
 test "a window that can't reach the moved bytes makes them literal" with scenarios {
-  with_tool(() => {
-    expect run_command("old new -w 4 -o patch --chunk-size 32").stdout
-      == "patch size: 154 bytes in 6 chunks\ninserted literally: 32 of 42 bytes\n"
-  })
+  expect make(old_text, new_text, "-w 4 --chunk-size 32").report
+    == "patch size: 154 bytes in 6 chunks\ninserted literally: 32 of 42 bytes\n"
 }
 
 test "either image may be empty" with scenarios {
-  with_tool(() => {
-    expect run_command("old empty -w 64 -o patch").stdout
-      == "patch size: 88 bytes in 1 chunk\ninserted literally: 0 of 0 bytes\n"
-    expect run_command("empty new -w 64 -o patch").stdout
-      == "patch size: 137 bytes in 2 chunks\ninserted literally: 42 of 42 bytes\n"
-  })
-}
-
-// Returns the report on a patch between these images.
-fn report_on(old_image: [u8], new_image: [u8], options: Str) -> Text {
-  var report = ""
-  with_tool(() => {
-    write_file("old", old_image)
-    write_file("new", new_image)
-    outcome = run_command("old new -o patch {options}")
-    expect outcome.exit_code == 0
-    report = outcome.stdout
-  })
-
-  report
+  expect make(old_text, "", "-w 64").report
+    == "patch size: 88 bytes in 1 chunk\ninserted literally: 0 of 0 bytes\n"
+  expect make("", new_text, "-w 64").report
+    == "patch size: 137 bytes in 2 chunks\ninserted literally: 42 of 42 bytes\n"
 }
 
 test "the report counts the header's chunks" with scenarios {
   (chunk_size, size, chunks) = each((32, 114, 5), (87, 102, 3))
-  expect report_on(old_text, old_text, "-w 64 --chunk-size {chunk_size}")
+  expect make(old_text, old_text, "-w 64 --chunk-size {chunk_size}").report
     == "patch size: {size} bytes in {chunks} chunks\ninserted literally: 0 of 43 bytes\n"
 }
 
 test "the header fits one chunk of 88 bytes" with scenarios {
-  expect report_on(old_text, "v2 {old_text}", "-w 64 --chunk-size 88")
+  expect make(old_text, "v2 {old_text}", "-w 64 --chunk-size 88").report
     == "patch size: 100 bytes in 2 chunks\ninserted literally: 3 of 46 bytes\n"
 }
 
 test "an image's own CRC-32 is copied with the rest of it" with scenarios {
   image = with_own_checksum("firmware build 44, which ends in its own CRC-32: ")
   expect image.ends_with("v5M8")
-  expect report_on(image, image, "-w 64")
+  expect make(image, image, "-w 64").report
     == "patch size: 96 bytes in 2 chunks\ninserted literally: 0 of 53 bytes\n"
 }
 
@@ -95,7 +97,7 @@ const flag_bits = """
 
 test "a table of flags that has moved later is one copy" with scenarios {
   image = binary(flag_bits).flat_map(bit => concat([[bit], "000"]))
-  expect report_on(image, concat(["abc", image]), "-w 4096")
+  expect make(image, concat(["abc", image]), "-w 4096").report
     == "patch size: 101 bytes in 2 chunks\ninserted literally: 3 of 4003 bytes\n"
 }
 
@@ -120,7 +122,7 @@ const random_bits = """
 
 test "0s and 1s that have moved earlier are one copy" with scenarios {
   image = binary(random_bits)
-  expect report_on(image, image[40..], "-w 16384")
+  expect make(image, image[40..], "-w 16384").report
     == "patch size: 97 bytes in 2 chunks\ninserted literally: 0 of 5960 bytes\n"
 }
 
@@ -142,14 +144,14 @@ test "a block that's removed takes the fewest passes that reach, and each is one
     (63, "--chunk-size 32 --passes 32", 360, 16, 3),
   )
 
-  expect report_on(letters, letters[removed..], "-w 64 {options}")
+  expect make(letters, letters[removed..], "-w 64 {options}").report
     == "patch size: {size} bytes in {chunks} chunks\n"
       + "inserted literally: 0 of {600 - removed} bytes\npasses: {passes}\n"
 }
 
 test "code is copied if it has moved later by up to half the window" with scenarios {
   (added, size, inserted) = each((32, 130, 32), (33, 229, 133))
-  expect report_on(letters[..100], "*".repeat(added) + letters[..100], "-w 64")
+  expect make(letters[..100], "*".repeat(added) + letters[..100], "-w 64").report
     == "patch size: {size} bytes in 2 chunks\ninserted literally: {inserted} of {100 + added} bytes\n"
 }
 
@@ -163,7 +165,7 @@ test "a block that's added takes the fewest passes that reach, even before equal
 
   var rng = random.new(1)
   block = List.filled_by(added, _ => u8(128 + rng.below(128)))
-  expect report_on(concat([start, end]), concat([start, block, end]), "-w 64 --passes 8")
+  expect make(concat([start, end]), concat([start, block, end]), "-w 64 --passes 8").report
     == "patch size: {patch}\ninserted literally: {inserted} bytes\npasses: {passes}\n"
 }
 
@@ -178,7 +180,7 @@ test "padding that replaces code is made from seeds, which grow if there's a lot
   (start, end) = (letters[..300], letters[300..])
   old_image = concat([start, List.filled_by(size, _ => u8(128 + rng.below(128))), end])
   new_image = concat([start, ".".repeat(size), end])
-  expect report_on(old_image, new_image, "-w 4096 --passes {max_passes}")
+  expect make(old_image, new_image, "-w 4096 --passes {max_passes}").report
     == "patch size: {patch}\ninserted literally: {inserted} bytes\npasses: {passes}\n"
 }
 
@@ -191,16 +193,12 @@ test "if more passes don't reach or don't pay, the patch is the one without the 
     (letters[..140], letters[48..140], 8, 188, 92),
   )
 
-  with_tool(() => {
-    write_file("old", old_image)
-    write_file("new", new_image)
-    report = "patch size: {size} bytes in 2 chunks\n"
+  plain = make(old_image, new_image, "-w 64")
+  expect plain.report
+    == "patch size: {size} bytes in 2 chunks\n"
       + "inserted literally: {inserted} of {new_image.size} bytes\n"
-    expect run_command("old new -w 64 -o plain") == CommandResult { stdout: report }
-    expect run_command("old new -w 64 -o patch --passes {passes}")
-      == CommandResult { stdout: "{report}passes: 1\n" }
-    expect read_file_bytes("patch") == read_file_bytes("plain")
-  })
+  expect make(old_image, new_image, "-w 64 --passes {passes}")
+    == Made { report: "{plain.report}passes: 1\n", patch: plain.patch }
 }
 
 test "a wrong number of passes is named in the error" with scenarios {
@@ -211,9 +209,7 @@ test "a wrong number of passes is named in the error" with scenarios {
 }
 
 test "whatever fails, the file holds the earlier patch or all of the passes" with scenarios {
-  with_tool(() => {
-    write_file("old", letters)
-    write_file("new", letters[48..])
+  with_images(letters, letters[48..], () => {
     check_all_or_nothing("old new -w 64 -o patch --passes 2")
   })
 }
@@ -224,7 +220,7 @@ test "the report counts the fill" with scenarios {
     (letters[..501], 100, "198 bytes in 2 chunks", "99 of 600"),
   )
 
-  expect report_on(letters, new_image, "-w 64 --page-size {page_size}")
+  expect make(letters, new_image, "-w 64 --page-size {page_size}").report
     == "patch size: {patch}\ninserted literally: {inserted} bytes\n"
 }
 
@@ -237,34 +233,29 @@ test "a new image that takes more pages is filled to the end of its last" with s
     (0, 10, 160, "64 of 64"),
   )
 
-  expect report_on(longer[..old_size], longer[..new_size], "-w 64 --page-size 64")
+  expect make(longer[..old_size], longer[..new_size], "-w 64 --page-size 64").report
     == "patch size: {patch_size} bytes in 2 chunks\ninserted literally: {inserted} bytes\n"
 }
 
 test "a short fill after a new page doesn't get a pass of its own" with scenarios {
-  expect report_on(letters, "{letters}X", "-w 64 --page-size 10 --passes 8")
+  expect make(letters, "{letters}X", "-w 64 --page-size 10 --passes 8").report
     == "patch size: 108 bytes in 2 chunks\ninserted literally: 10 of 610 bytes\npasses: 1\n"
 }
 
 test "a device needs the flash for the fill of a release that grows" with scenarios {
-  with_tool(() => {
-    write_file("old", letters[..512])
-    write_file("new", letters[..513])
-    expect run_command("old new -w 64 -o patch --page-size 64").exit_code == 0
+  (old_image, new_image) = (letters[..512], letters[..513])
+  made = make(old_image, new_image, "-w 64 --page-size 64")
+  expect made.report.contains(" in 2 chunks\n")
 
-    patch = read_file_bytes("patch") else panic("the patch is missing")
-    device = Device { flash_size: 575, window_size: 64, chunk_size: 1024 }
-    var too_small = Session.open(device, letters[..512])
-    expect too_small.feed(patch[..88]) fails :device_too_small
-
-    var session = Session.open(Device { ..device, flash_size: 576 }, letters[..512])
-    for chunk in [patch[..88], patch[88..]] { _ = session.feed(chunk) }
-    expect session.finish() == letters[..513].bytes + List.filled(63, u8(0xff))
-  })
+  device = Device { flash_size: 575, window_size: 64, chunk_size: 1024 }
+  var too_small = Session.open(device, old_image)
+  expect too_small.feed(made.patch[..88]) fails :device_too_small
+  expect apply_on(Device { ..device, flash_size: 576 }, old_image, 64, made.patch)
+    == new_image.bytes + List.filled(63, u8(0xff))
 }
 
 test "a patch of several passes has the fill too" with scenarios {
-  expect report_on(letters, letters[48..], "-w 64 --page-size 64 --passes 8")
+  expect make(letters, letters[48..], "-w 64 --page-size 64 --passes 8").report
     == "patch size: 234 bytes in 5 chunks\ninserted literally: 24 of 576 bytes\npasses: 2\n"
 }
 
@@ -278,32 +269,38 @@ test "a patch that has no fill is the one without the option" with scenarios {
     (letters[..500], 1, "97 bytes in 2 chunks", "0 of 500"),
   )
 
-  with_tool(() => {
-    write_file("old", letters)
-    write_file("new", new_image)
-    outcome = CommandResult {
-      stdout: "patch size: {patch}\ninserted literally: {new_bytes} bytes\n",
-    }
-
-    expect run_command("old new -w 64 -o plain") == outcome
-    expect run_command("old new -w 64 -o patch --page-size {page_size}") == outcome
-    expect read_file_bytes("patch") == read_file_bytes("plain")
-  })
+  plain = make(letters, new_image, "-w 64")
+  expect plain.report == "patch size: {patch}\ninserted literally: {new_bytes} bytes\n"
+  expect make(letters, new_image, "-w 64 --page-size {page_size}") == plain
 }
 
 test "a release that shrinks needs no more flash than the old image" with scenarios {
-  with_tool(() => {
-    write_file("old", letters[..510])
-    write_file("new", letters[..500])
-    expect run_command("old new -w 64 -o patch --page-size 64").stdout
-      == "patch size: 108 bytes in 2 chunks\ninserted literally: 10 of 510 bytes\n"
+  (old_image, new_image) = (letters[..510], letters[..500])
+  made = make(old_image, new_image, "-w 64 --page-size 64")
+  expect made.report == "patch size: 108 bytes in 2 chunks\ninserted literally: 10 of 510 bytes\n"
 
-    patch = read_file_bytes("patch") else panic("the patch is missing")
-    device = Device { flash_size: 510, window_size: 64, chunk_size: 1024 }
-    var session = Session.open(device, letters[..510])
-    for chunk in [patch[..88], patch[88..]] { _ = session.feed(chunk) }
-    expect session.finish() == letters[..500].bytes + List.filled(10, u8(0xff))
-  })
+  device = Device { flash_size: 510, window_size: 64, chunk_size: 1024 }
+  expect apply_on(device, old_image, 64, made.patch) == new_image.bytes + List.filled(10, u8(0xff))
+}
+
+// Updates a unit that holds the first release to each of the others in turn. It has to start after
+// each, so the rest of the image's last page has to be clear. Later pages begin with junk in them.
+fn expect_unit_starts(releases: [List<u8>], page_size: PageSize, options: Str) {
+  var flash = copy releases[0]
+  flash.grow_to(flash.size.round_up(page_size), 0xff)
+  flash.grow_to(releases.sum(release => release.size) + page_size, 0)
+  for number in 1..releases.size {
+    (old_image, new_image) = (releases[number - 1], releases[number])
+    patch = make(old_image, new_image, "-w 64 --page-size {page_size} {options}").patch
+    filled = model.with_fill(new_image, old_image.size, page_size)
+    for pass in model.apply_patch(flash[..old_image.size], 64, patch).passes {
+      expect pass.replay.image.size <= max(old_image.size, filled.size)
+      for at, byte in pass.replay.image { flash[at] = byte }
+    }
+
+    expect flash.starts_with(new_image)
+    expect flash[new_image.size..new_image.size.round_up(page_size)].all(byte => byte == 0xff)
+  }
 }
 
 type SmallPage = Int where 1 <= it <= 1200
@@ -313,52 +310,11 @@ test "the patch is the one for a file with the fill, and leaves no old code in t
   page_size: SmallPage,
   passes: PassCount,
 ) with scenarios {
-  old_image = images.old_image()
-  new_image = images.new_image()
-  with_tool(() => {
-    write_file("old", old_image)
-    write_file("new", new_image)
-    filled = model.with_fill(new_image, old_image.size, page_size)
-    write_file("filled", filled)
-    outcome = run_command("old new -w 64 -o patch --passes {passes} --page-size {page_size}")
-    expect outcome.exit_code == 0
-    expect outcome == run_command("old filled -w 64 -o plain --passes {passes}")
-    expect read_file_bytes("patch") == read_file_bytes("plain")
-
-    patch = read_file_bytes("patch") else panic("the patch is missing")
-    var flash = old_image + List.filled(new_image.size + page_size, u8(0xff))
-    for pass in model.apply_patch(old_image, 64, patch).passes {
-      expect pass.replay.image.size <= max(old_image.size, filled.size)
-      for at, byte in pass.replay.image { flash[at] = byte }
-    }
-
-    expect flash.starts_with(new_image)
-    expect flash[new_image.size..new_image.size.round_up(page_size)].all(byte => byte == 0xff)
-  })
-}
-
-// Updates a unit that holds the first release to each of the others in turn. It has to start after
-// each, so the rest of the image's last page has to be clear. Later pages begin with junk in them.
-fn expect_unit_starts(releases: [List<u8>], page_size: PageSize, options: Str) {
-  var flash = copy releases[0]
-  flash.grow_to(flash.size.round_up(page_size), 0xff)
-  flash.grow_to(releases.sum(release => release.size) + page_size, 0)
-  with_tool(() => {
-    for number in 1..releases.size {
-      (old_image, new_image) = (releases[number - 1], releases[number])
-      write_file("old", old_image)
-      write_file("new", new_image)
-      expect run_command("old new -w 64 -o patch --page-size {page_size} {options}").exit_code == 0
-
-      patch = read_file_bytes("patch") else panic("the patch is missing")
-      for pass in model.apply_patch(flash[..old_image.size], 64, patch).passes {
-        for at, byte in pass.replay.image { flash[at] = byte }
-      }
-
-      expect flash.starts_with(new_image)
-      expect flash[new_image.size..new_image.size.round_up(page_size)].all(byte => byte == 0xff)
-    }
-  })
+  (old_image, new_image) = (images.old_image(), images.new_image())
+  filled = model.with_fill(new_image, old_image.size, page_size)
+  expect make(old_image, new_image, "-w 64 --passes {passes} --page-size {page_size}")
+    == make(old_image, filled, "-w 64 --passes {passes}")
+  expect_unit_starts([old_image, new_image], page_size, "--passes {passes}")
 }
 
 test "a unit starts after a release that shrinks and then one that grows" with scenarios {
@@ -389,25 +345,12 @@ test "a wrong page size is named in the error, and changes no file" with scenari
 // Makes a patch from `meant` to `new_image`. It has to update a device that holds `meant`, and one
 // that holds `other` has to refuse its header.
 fn expect_told_apart(meant: [u8], other: [u8], new_image: [u8]) {
-  with_tool(() => {
-    write_file("old", meant)
-    write_file("new", new_image)
-    expect run_command("old new -w 64 -o patch --chunk-size 65535").exit_code == 0
-    patch = read_file_bytes("patch") else panic("the patch is missing")
-
-    flash_size = u32(max(meant.size, new_image.size))
-    device = Device { flash_size, window_size: 64, chunk_size: 0xffff }
-    var wrong_device = Session.open(device, other)
-    expect wrong_device.feed(patch[..88]) fails :wrong_old_image
-
-    var right_device = Session.open(device, meant), at = 0
-    for size in model.apply_patch(meant, 64, patch).chunk_sizes {
-      _ = right_device.feed(patch[at..at + size])
-      at += size
-    }
-
-    expect right_device.finish() == new_image
-  })
+  patch = make(meant, new_image, "-w 64 --chunk-size 65535").patch
+  flash_size = u32(max(meant.size, new_image.size))
+  device = Device { flash_size, window_size: 64, chunk_size: 0xffff }
+  var wrong_device = Session.open(device, other)
+  expect wrong_device.feed(patch[..88]) fails :wrong_old_image
+  expect apply_on(device, meant, 64, patch) == new_image
 }
 
 test "builds are told apart if the operations need more than one chunk" with scenarios {
@@ -626,15 +569,12 @@ DyingApplier is Applier {
 test "whenever the applier dies, the exit code is 3 and the earlier patch stays"
     with scenarios, Applier = DyingApplier { lifetime: each(0..7) } {
   sim.allow_panics(1)
-  with_tool(() => {
-    write_file("old", letters)
-    write_file("new", letters[48..])
+  with_images(letters, letters[48..], () => {
     outcome = run_command("old new -w 64 -o patch --passes 2")
     expect outcome.exit_code == 3 and outcome.stdout == ""
     expect outcome.stderr.contains("no patch was saved, because the applier died")
     expect read_file("patch") == "an earlier patch"
-    expect main_host().edit_disk(disk => disk.files.keys().sorted())
-      == ["empty", "new", "old", "patch"]
+    expect main_host().edit_disk(disk => disk.files.keys().sorted()) == ["new", "old", "patch"]
   })
 }
 

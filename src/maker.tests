@@ -8,6 +8,7 @@ import ./padding
 import ./reach { Reach }
 import ./samples { Images, MediumWindow, SmallChunk, TinyWindow }
 import ./seeds { SeedKind, Seeds }
+import ./sessions { apply_on }
 import ./tables { Change, Table }
 
 with Fs, Disk, FileInfo, FileControl = FakeDisk.new()
@@ -42,18 +43,6 @@ test "the C applier and a plain model both rebuild the new image" (
   _ = make_and_replay(job, chunk_size)
 }
 
-// Returns what the device holds after it has been sent the saved patch.
-fn apply_on(device: Device, job: Update) -> List<u8> {
-  patch = io.read("patch")
-  var session = Session.open(device, job.old_image), at = 0
-  for size in model.apply_patch(job.old_image, job.window, patch).chunk_sizes {
-    _ = session.feed(patch[at..at + size])
-    at += size
-  }
-
-  session.finish()
-}
-
 test "a device may have more window, chunk or flash than the patch names" (
   images: Images,
   window: MediumWindow,
@@ -70,7 +59,7 @@ test "a device may have more window, chunk or flash than the patch names" (
     chunk_size: u16(chunk_size + spare_chunk),
   }
 
-  expect apply_on(device, job) == job.new_image
+  expect apply_on(device, job.old_image, window, io.read("patch")) == job.new_image
 }
 
 test "copies from both ends of the window work on a device with a larger one" {
@@ -86,7 +75,8 @@ test "copies from both ends of the window work on a device with a larger one" {
 
   expect make_and_replay(job, 32).inserted == 32
   window_size = u32(each(64, 65, 66, 127, 128, 2000))
-  expect apply_on(Device { flash_size: 1000, window_size, chunk_size: 32 }, job) == job.new_image
+  device = Device { flash_size: 1000, window_size, chunk_size: 32 }
+  expect apply_on(device, image, 64, io.read("patch")) == job.new_image
 }
 
 test "images with nothing in common, at the smallest and largest chunk sizes" {
@@ -154,7 +144,7 @@ test "any number of passes rebuilds the new image, on a device with just enough 
     chunk_size: u16(chunk_size + spare),
   }
 
-  expect apply_on(device, job) == job.new_image
+  expect apply_on(device, job.old_image, window, io.read("patch")) == job.new_image
 }
 
 test "a device with too little flash for either image refuses the opening chunk" {
