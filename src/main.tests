@@ -7,9 +7,9 @@ import server/scenarios {
   run_command,
 }
 import ./applier { Applier, Device, Session }
-import ./builds
+import ./builds { Part, checksum_from, with_own_checksum }
 import ./model
-import ./samples { Images }
+import ./samples { Images, noise }
 import ./sessions { apply_on }
 
 const old_text = "The quick brown fox jumps over the lazy dog"
@@ -353,60 +353,58 @@ fn expect_told_apart(meant: [u8], other: [u8], new_image: [u8]) {
   expect apply_on(device, meant, 64, patch) == new_image
 }
 
-test "builds are told apart if the operations need more than one chunk" with scenarios {
-  var rng = random.new(1)
-  expect_told_apart(rng.bytes(65527), rng.bytes(65527), rng.bytes(65527))
-}
-
-fn with_own_checksum(text: Str) -> List<u8> { text.bytes + crc.crc32(0, text).le_bytes() }
-
 const other_text = "The quick brown fox jumps over the busy dog"
 
-test "images that end in their own CRC-32 are still told apart" with scenarios {
-  meant = with_own_checksum(old_text)
-  other = with_own_checksum(other_text)
-  expect crc.crc32(0, meant) == crc.crc32(0, other)
-  expect_told_apart(meant, other, with_own_checksum(new_text))
-}
+test "a device with another build refuses the patch, in each common layout" with scenarios {
+  expect crc.crc32(0, with_own_checksum(old_text)) == crc.crc32(0, with_own_checksum(other_text))
 
-test "images are told apart if their CRC-32 leaves out a header" with scenarios {
-  expect_told_apart(
-    "v1".bytes + with_own_checksum(old_text),
-    "v1".bytes + with_own_checksum(other_text),
-    "v2".bytes + with_own_checksum(old_text),
+  (meant, other, next) = each(
+    (copy old_text.bytes, copy other_text.bytes, copy new_text.bytes),
+    (copy old_text.bytes, copy other_text.bytes, copy old_text.bytes),
+    (noise(8000), noise(8000, seed: 2), noise(8000)),
+    // Its operations need two chunks.
+    (noise(65527), noise(65527, seed: 2), noise(65527, seed: 3)),
   )
-}
 
-test "images are told apart if their CRC-32 isn't inverted, as in a DFU file" with scenarios {
-  expect_told_apart(
-    old_text.bytes + (~crc.crc32(0, old_text)).le_bytes(),
-    other_text.bytes + (~crc.crc32(0, other_text)).le_bytes(),
-    new_text.bytes + (~crc.crc32(0, new_text)).le_bytes(),
-  )
-}
-
-// A build of 8000 bytes, and then its CRC-32.
-fn section(build: u64, seed: u32 = 0) -> List<u8> {
-  var rng = random.new(build)
-  body = rng.bytes(8000)
-  body + crc.crc32(seed, body).le_bytes()
-}
-
-type Layout = padded | two_sections | outer_checksum | custom_seed
-
-fn Layout.image(self, version: Str, build: u64) -> List<u8> {
-  start = version.bytes + section(build)
-  match self {
-    :padded => start + List.filled(500, u8(0xff))
-    :two_sections => start + section(99)
-    :outer_checksum => start + crc.crc32(0, start).le_bytes()
-    :custom_seed => version.bytes + section(build, seed: 0x1234_5678)
+  others = builds.in_common_layouts("v1", other)
+  nexts = builds.in_common_layouts("v2", next)
+  for layout, image in builds.in_common_layouts("v1", meant) {
+    expect_told_apart(image, others[layout], nexts[layout])
   }
 }
 
-test "builds are told apart if more follows their CRC-32, or it has its own seed" with scenarios {
-  layout = each(Layout.all)
-  expect_told_apart(layout.image("v1", 1), layout.image("v1", 2), layout.image("v2", 1))
+fn expect_layout_told_apart(parts: [Part], seed: u64) {
+  var rng = random.new(seed)
+  [meant, other, next] =
+    List.filled_by(3, _ => builds.image(parts, edit rng)) else panic("there are three builds")
+
+  expect_told_apart(meant, other, next)
+}
+
+type BodySize = Int where 5 <= it <= 2000
+
+test "whatever an image ends in, a device with another build refuses its patch" (
+  header: List<u8>,
+  body_size: BodySize,
+  padding: u8,
+  seed: u64,
+) with scenarios {
+  ending = each(
+    Part.bytes(List.filled(4, padding)),
+    checksum_from(1, seed: 0),
+    checksum_from(1, seed: 0, is_inverted: true),
+    checksum_from(1, seed: 0xffff_ffff),
+    checksum_from(1, seed: 0xffff_ffff, is_inverted: true),
+  )
+
+  expect_layout_told_apart([:bytes(header), :code(body_size), ending], seed)
+}
+
+test "whatever checksums an image has inside it, another build refuses its patch" (
+  parts: List<Part>,
+  seed: u64,
+) with scenarios {
+  expect_layout_told_apart([Part.code(8)] + parts, seed)
 }
 
 test "the last bytes of an image tell it apart, even if they're its own CRC-32" with scenarios {
@@ -415,68 +413,6 @@ test "the last bytes of an image tell it apart, even if they're its own CRC-32" 
   var other = copy meant
   other[other.size - each(1..=4)] ^= 1
   expect_told_apart(meant, other, new_text)
-}
-
-// What a build may put in the last four bytes of an image. A CRC-32 covers the body alone.
-type Ending = padding(u8) | checksum(starts_inverted: Bool, ends_inverted: Bool)
-
-fn Ending.after(self, body: [u8]) -> [u8; 4] {
-  match self {
-    :padding(byte) => [byte; 4]
-    :checksum(starts_inverted, ends_inverted) => {
-      sum = crc.crc32(if starts_inverted { 0 } else { 0xffff_ffff }, body)
-      (if ends_inverted { sum } else { ~sum }).le_bytes()
-    }
-  }
-}
-
-type BodySize = Int where 5 <= it <= 2000
-
-test "whatever an image ends in, a device with another build refuses its patch" (
-  header: List<u8>,
-  body_size: BodySize,
-  ending: Ending,
-  seed: u64,
-) with scenarios {
-  var rng = random.new(seed)
-  [meant, other, next] = List.filled_by(3, _ => {
-    body = rng.bytes(body_size)
-    concat([header, body, ending.after(body)])
-  }) else panic("there are three builds")
-
-  expect_told_apart(meant, other, next)
-}
-
-// A checksum covers the image so far, from the start of one of the earlier parts.
-type Part = code(u8) | padding(u8) | checksum(first_part: u8, seed: u32, is_inverted: Bool)
-
-// Every build with these parts has the same layout, and code of its own.
-fn build_image(parts: [Part], edit rng: random.Rng) -> List<u8> {
-  var image = rng.bytes(8), starts: List<Size> = [0]
-  for piece in parts {
-    starts.push(image.size)
-    match piece {
-      :code(size) => image.extend(rng.bytes(size))
-      :padding(size) => image.grow_by(size, 0xff)
-      :checksum(first_part, seed, is_inverted) => {
-        sum = crc.crc32(seed, image[starts[first_part % starts.size]..])
-        image.put_le32(if is_inverted { ~sum } else { sum })
-      }
-    }
-  }
-
-  image
-}
-
-test "whatever checksums an image has inside it, another build refuses its patch" (
-  parts: List<Part>,
-  seed: u64,
-) with scenarios {
-  var rng = random.new(seed)
-  [meant, other, next] =
-    List.filled_by(3, _ => build_image(parts, edit rng)) else panic("there are three builds")
-
-  expect_told_apart(meant, other, next)
 }
 
 test "a device refuses a patch for any other image that has the same CRC-32" (
