@@ -11,9 +11,11 @@ import ./builds { Part, checksum_from, with_own_checksum }
 import ./model
 import ./samples { Images, noise }
 import ./sessions { apply_on }
+import ./texts { binary, flag_bits, letters, random_bits }
 
 const old_text = "The quick brown fox jumps over the lazy dog"
 const new_text = "The quick red fox jumps over the lazy dog!"
+const other_text = "The quick brown fox jumps over the busy dog"
 
 // The machine has the files "old" and "new", and an earlier patch.
 fn with_images(old_image: [u8], new_image: [u8], scene: fn()) {
@@ -38,6 +40,8 @@ fn make(old_image: [u8], new_image: [u8], options: Str) -> Made {
   made
 }
 
+// ---- One pass, and the report ----
+
 test "it saves a patch, and reports its size and the literal bytes" with scenarios {
   out = each("patch", "fresh")
   with_tool(() => {
@@ -51,16 +55,41 @@ test "it saves a patch, and reports its size and the literal bytes" with scenari
   })
 }
 
-test "a window that can't reach the moved bytes makes them literal" with scenarios {
-  expect make(old_text, new_text, "-w 4 --chunk-size 32").report
-    == "patch size: 154 bytes in 6 chunks\ninserted literally: 32 of 42 bytes\n"
-}
-
 test "either image may be empty" with scenarios {
   expect make(old_text, "", "-w 64").report
     == "patch size: 88 bytes in 1 chunk\ninserted literally: 0 of 0 bytes\n"
   expect make("", new_text, "-w 64").report
     == "patch size: 137 bytes in 2 chunks\ninserted literally: 42 of 42 bytes\n"
+}
+
+test "a window that can't reach the moved bytes makes them literal" with scenarios {
+  expect make(old_text, new_text, "-w 4 --chunk-size 32").report
+    == "patch size: 154 bytes in 6 chunks\ninserted literally: 32 of 42 bytes\n"
+}
+
+test "code is copied if it has moved later by up to half the window" with scenarios {
+  (added, size, inserted) = each((32, 130, 32), (33, 229, 133))
+  expect make(letters[..100], "*".repeat(added) + letters[..100], "-w 64").report
+    == "patch size: {size} bytes in 2 chunks\ninserted literally: {inserted} of {100 + added} bytes\n"
+}
+
+test "a table of flags that has moved later is one copy" with scenarios {
+  image = binary(flag_bits).flat_map(bit => concat([[bit], "000"]))
+  expect make(image, concat(["abc", image]), "-w 4096").report
+    == "patch size: 101 bytes in 2 chunks\ninserted literally: 3 of 4003 bytes\n"
+}
+
+test "0s and 1s that have moved earlier are one copy" with scenarios {
+  image = binary(random_bits)
+  expect make(image, image[40..], "-w 16384").report
+    == "patch size: 97 bytes in 2 chunks\ninserted literally: 0 of 5960 bytes\n"
+}
+
+test "an image's own CRC-32 is copied with the rest of it" with scenarios {
+  image = with_own_checksum("firmware build 44, which ends in its own CRC-32: ")
+  expect image.ends_with("v5M8")
+  expect make(image, image, "-w 64").report
+    == "patch size: 96 bytes in 2 chunks\ninserted literally: 0 of 53 bytes\n"
 }
 
 test "the report counts the header's chunks" with scenarios {
@@ -74,67 +103,7 @@ test "the header fits one chunk of 88 bytes" with scenarios {
     == "patch size: 100 bytes in 2 chunks\ninserted literally: 3 of 46 bytes\n"
 }
 
-test "an image's own CRC-32 is copied with the rest of it" with scenarios {
-  image = with_own_checksum("firmware build 44, which ends in its own CRC-32: ")
-  expect image.ends_with("v5M8")
-  expect make(image, image, "-w 64").report
-    == "patch size: 96 bytes in 2 chunks\ninserted literally: 0 of 53 bytes\n"
-}
-
-// Spells out hex digits as 0s and 1s.
-fn binary(hex: Str) -> List<u8> {
-  hex.replace("\n", "").bytes.flat_map(digit => {
-    value = digit.to_digit(16) else panic("that isn't hex")
-    copy Int(value).to_radix(2, 4).bytes
-  })
-}
-
-const flag_bits = """
-  5de77bcdde03c1a983304db1883fd31827b7dd0c1c7695d9887aa6a47e9fba8c77d9ed91546dab384a23e6896b751f72
-  4bd43679cac86b27b538b7f4e5cb89e34c0d48f951c2147122d89727008fa1f53111d0718fdfa74e17394a1b5a59bdc7
-  683d30d22ab610f816c36cb71cc05f53ba5fa6cee2e570214d63eb3cb2
-  """
-
-test "a table of flags that has moved later is one copy" with scenarios {
-  image = binary(flag_bits).flat_map(bit => concat([[bit], "000"]))
-  expect make(image, concat(["abc", image]), "-w 4096").report
-    == "patch size: 101 bytes in 2 chunks\ninserted literally: 3 of 4003 bytes\n"
-}
-
-const random_bits = """
-  145817df1b63a1206376b174dfb4787906b304738100aaba237845b95008024030fbbd58a4d748b6aea6dccc6509e2cd
-  9987abd5915795e3cd827b7adf59430c9499b51fe458aefbfd58d85084baa9cb2202a4f03af17fa6ede4ecb5a781e365
-  85d521d32a18c4df744153aa2b8edc35c726ad40308bcd2596b0061545c4335deaa30e324b153cd7e4d3e86e39696dff
-  bd66a3fec39f3a748a583201c992c5017cbc19de6baa0b36cba194464be9d652553c82b5f2911c98b14cb199f0dbab05
-  8ed613a0cc94d1b5d3ec4ee04d1464a4645a758d49372c36687f711d858eef21f1e1f6c8680453727cd80f5bea90185b
-  a19cb2f9b5315414de02228344c3affdc607dedcf8913d6f7b0de27b4777d24f9f385e049a98dfb7876a6b3842282170
-  6b8b44e474e3449eca30b52d06c6c020b4021a70212c35b5c8af9d9f4ed6174f9075bfb8eb22adf50aeeefe69df678a3
-  fcca3416d2a25a5710e9ceba5128adc6a773674111e1872b3080a328281c2241f603813bb2e5643c84596c4608e7ae47
-  0626159e186c6b9acc3d1488f333895a299919c5d5a1e9889cc94b5ad72bb4cf88dfd3472300201bf945c3943305c146
-  1faa12e3afe50ac88a3c9ce29b514bfe21f953d8449ffce19930d5d21042b51205a9661f22bfa1afa7c7547eef6bd011
-  827101215fa0ab628ded3da5c376677e26b06c3162ceb4cfb59eabe4c808ad807958db805c427c41568e9144724bb381
-  73a302376124175b4cddeefa75db959f46464f6ac08651e355f333605f967d6aa8f296c134e6e0414660732af330fb39
-  45ddb1789705894d280dad42c5edec466595d0b0acfabe67944e36801e989d7cd7b705b2677d60fe061d56c63322bc6d
-  3ff00dc24d17ca43dbb566d75ada42a3ad8594a2266e416d3022ccf5e7b97e2796fcaeb0df8bcfe863c0b30dea69cd3e
-  5e3aadace634ff2bb4b37bb900f19342b75891a7f2303da82ecacb8c0a2366524b3adeae41c7c59318d54d52f712fad6
-  6348ee0a76e786e41b2419659ad93872edd7e49410139daa7a4dbeaa0b9e
-  """
-
-test "0s and 1s that have moved earlier are one copy" with scenarios {
-  image = binary(random_bits)
-  expect make(image, image[40..], "-w 16384").report
-    == "patch size: 97 bytes in 2 chunks\ninserted literally: 0 of 5960 bytes\n"
-}
-
-const letters = """
-  g7DfaPuYzO5ZlzlwMlrsRNeOQvteq8W07P2qBGokU4v1w8ozDyk3YDx6VYuN1hX24m3XduEqHgrWAyKfWlrLefZPNJVXGAeF
-  onchtLOWGQfIbLOhNivCaibaOvOxGsGy0EDn00yDl5ErpMbESYqOQLJjnxVQQogYftFBiQqCViqTMBr8wp7KHA1PH3bVmDiP
-  01s3kjzLtnqw3LmNyqRs0rm1ggoqAfaDcWViazQLntK3rIzhPfI9Aq4e0m6yHKuPmjfNkPv2AyT3iSdlaKC7TGvmlWsgnDmT
-  pevmglEKjYTHiFeyp70GOI8d30D7jkDEmP9fnT7KPs5H9eo9nKRDZb2kyULKsCW5WdSm4yPkKLmqfqcBj23MrrAPEsikj4QO
-  R5bdc52kSOJZYG1PgHZWjqFlPExTMmuP9Vl2tXQTCxdewqDD8Ccv5UkAXGn8MDOAwFCrQxvLhRfcf6hC0CfQHmFWE9Ra4eH8
-  ltMOWYrz7Z45tt5yexIJ1Bwz4792zTqc4i6FwQKfxLM55aZZGQBiZbgQgHJilHpFROhFLZgxMbyGTaVFk1wSSZ0X0Cxi4E7M
-  GmFl4JJ5BP8hbDVHDUTRQ5H0
-  """.replace("\n", "")
+// ---- --passes ----
 
 test "a block that's removed takes the fewest passes that reach, and each is one copy"
     with scenarios {
@@ -147,12 +116,6 @@ test "a block that's removed takes the fewest passes that reach, and each is one
   expect make(letters, letters[removed..], "-w 64 {options}").report
     == "patch size: {size} bytes in {chunks} chunks\n"
       + "inserted literally: 0 of {600 - removed} bytes\npasses: {passes}\n"
-}
-
-test "code is copied if it has moved later by up to half the window" with scenarios {
-  (added, size, inserted) = each((32, 130, 32), (33, 229, 133))
-  expect make(letters[..100], "*".repeat(added) + letters[..100], "-w 64").report
-    == "patch size: {size} bytes in 2 chunks\ninserted literally: {inserted} of {100 + added} bytes\n"
 }
 
 test "a block that's added takes the fewest passes that reach, even before equal records"
@@ -201,18 +164,7 @@ test "if more passes don't reach or don't pay, the patch is the one without the 
     == Made { report: "{plain.report}passes: 1\n", patch: plain.patch }
 }
 
-test "a wrong number of passes is named in the error" with scenarios {
-  with_tool(() => {
-    outcome = run_command("old old -w 64 -o patch --passes 33")
-    expect outcome.exit_code == 2 and outcome.stdout == "" and outcome.stderr.contains("passes")
-  })
-}
-
-test "whatever fails, the file holds the earlier patch or all of the passes" with scenarios {
-  with_images(letters, letters[48..], () => {
-    check_all_or_nothing("old new -w 64 -o patch --passes 2")
-  })
-}
+// ---- --page-size ----
 
 test "the report counts the fill" with scenarios {
   (new_image, page_size, patch, inserted) = each(
@@ -237,6 +189,26 @@ test "a new image that takes more pages is filled to the end of its last" with s
     == "patch size: {patch_size} bytes in 2 chunks\ninserted literally: {inserted} bytes\n"
 }
 
+test "a patch that has no fill is the one without the option" with scenarios {
+  (new_image, page_size, patch, new_bytes) = each(
+    (letters[..512], 64, "97 bytes in 2 chunks", "0 of 512"),
+    ("v2 {letters}", 64, "101 bytes in 2 chunks", "3 of 603"),
+    (letters, 64, "97 bytes in 2 chunks", "0 of 600"),
+    (letters, 1_048_576, "97 bytes in 2 chunks", "0 of 600"),
+    ("", 64, "88 bytes in 1 chunk", "0 of 0"),
+    (letters[..500], 1, "97 bytes in 2 chunks", "0 of 500"),
+  )
+
+  plain = make(letters, new_image, "-w 64")
+  expect plain.report == "patch size: {patch}\ninserted literally: {new_bytes} bytes\n"
+  expect make(letters, new_image, "-w 64 --page-size {page_size}") == plain
+}
+
+test "a patch of several passes has the fill too" with scenarios {
+  expect make(letters, letters[48..], "-w 64 --page-size 64 --passes 8").report
+    == "patch size: 234 bytes in 5 chunks\ninserted literally: 24 of 576 bytes\npasses: 2\n"
+}
+
 test "a short fill after a new page doesn't get a pass of its own" with scenarios {
   expect make(letters, "{letters}X", "-w 64 --page-size 10 --passes 8").report
     == "patch size: 108 bytes in 2 chunks\ninserted literally: 10 of 610 bytes\npasses: 1\n"
@@ -252,26 +224,6 @@ test "a device needs the flash for the fill of a release that grows" with scenar
   expect too_small.feed(made.patch[..88]) fails :device_too_small
   expect apply_on(Device { ..device, flash_size: 576 }, old_image, 64, made.patch)
     == new_image.bytes + List.filled(63, u8(0xff))
-}
-
-test "a patch of several passes has the fill too" with scenarios {
-  expect make(letters, letters[48..], "-w 64 --page-size 64 --passes 8").report
-    == "patch size: 234 bytes in 5 chunks\ninserted literally: 24 of 576 bytes\npasses: 2\n"
-}
-
-test "a patch that has no fill is the one without the option" with scenarios {
-  (new_image, page_size, patch, new_bytes) = each(
-    (letters[..512], 64, "97 bytes in 2 chunks", "0 of 512"),
-    ("v2 {letters}", 64, "101 bytes in 2 chunks", "3 of 603"),
-    (letters, 64, "97 bytes in 2 chunks", "0 of 600"),
-    (letters, 1_048_576, "97 bytes in 2 chunks", "0 of 600"),
-    ("", 64, "88 bytes in 1 chunk", "0 of 0"),
-    (letters[..500], 1, "97 bytes in 2 chunks", "0 of 500"),
-  )
-
-  plain = make(letters, new_image, "-w 64")
-  expect plain.report == "patch size: {patch}\ninserted literally: {new_bytes} bytes\n"
-  expect make(letters, new_image, "-w 64 --page-size {page_size}") == plain
 }
 
 test "a release that shrinks needs no more flash than the old image" with scenarios {
@@ -333,14 +285,7 @@ test "a unit starts after any series of updates that are made with its page size
   expect_unit_starts(releases, page_size, "--passes {passes}")
 }
 
-test "a wrong page size is named in the error, and changes no file" with scenarios {
-  page_size = each("0", "1048577", "-64", "1.5", "4K")
-  with_tool(() => {
-    outcome = run_command("old new -w 64 -o patch --page-size {page_size}")
-    expect outcome.exit_code == 2 and outcome.stdout == "" and outcome.stderr.contains("page-size")
-    expect read_file("patch") == "an earlier patch"
-  })
-}
+// ---- A device that holds another build ----
 
 // Makes a patch from `meant` to `new_image`. It has to update a device that holds `meant`, and one
 // that holds `other` has to refuse its header.
@@ -352,8 +297,6 @@ fn expect_told_apart(meant: [u8], other: [u8], new_image: [u8]) {
   expect wrong_device.feed(patch[..88]) fails :wrong_old_image
   expect apply_on(device, meant, 64, patch) == new_image
 }
-
-const other_text = "The quick brown fox jumps over the busy dog"
 
 test "a device with another build refuses the patch, in each common layout" with scenarios {
   expect crc.crc32(0, with_own_checksum(old_text)) == crc.crc32(0, with_own_checksum(other_text))
@@ -424,6 +367,8 @@ test "a device refuses a patch for any other image that has the same CRC-32" (
   expect_told_apart(meant, builds.with_same_crc(meant, edit rng), new_text)
 }
 
+// ---- Runs that are refused ----
+
 test "a wrong command line changes no file" with scenarios {
   arguments = each(
     "old new -o patch",
@@ -449,6 +394,22 @@ test "a wrong command line changes no file" with scenarios {
   })
 }
 
+test "a wrong number of passes is named in the error" with scenarios {
+  with_tool(() => {
+    outcome = run_command("old old -w 64 -o patch --passes 33")
+    expect outcome.exit_code == 2 and outcome.stdout == "" and outcome.stderr.contains("passes")
+  })
+}
+
+test "a wrong page size is named in the error, and changes no file" with scenarios {
+  page_size = each("0", "1048577", "-64", "1.5", "4K")
+  with_tool(() => {
+    outcome = run_command("old new -w 64 -o patch --page-size {page_size}")
+    expect outcome.exit_code == 2 and outcome.stdout == "" and outcome.stderr.contains("page-size")
+    expect read_file("patch") == "an earlier patch"
+  })
+}
+
 test "an image as --out is named in the error" with scenarios {
   with_tool(() => {
     outcome = run_command("old new -w 64 -o ./new")
@@ -464,6 +425,8 @@ test "a missing image is reported, and changes no file" with scenarios {
     expect read_file("old") == old_text and read_file("patch") == "an earlier patch"
   })
 }
+
+// ---- Runs that fail or overlap ----
 
 test "if the applier's output is wrong, the earlier patch stays" with scenarios {
   with_tool(() => {
@@ -516,6 +479,12 @@ test "whenever the applier dies, the exit code is 3 and the earlier patch stays"
 
 test "whatever fails, the file holds the earlier patch or all of the new one" with scenarios {
   with_tool(() => check_all_or_nothing("old new -w 64 -o patch"))
+}
+
+test "whatever fails, the file holds the earlier patch or all of the passes" with scenarios {
+  with_images(letters, letters[48..], () => {
+    check_all_or_nothing("old new -w 64 -o patch --passes 2")
+  })
 }
 
 test "two runs that save to one file act as if one ran after the other" with scenarios {
