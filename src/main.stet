@@ -60,25 +60,58 @@ type OutputIsInput {}
 type OnePipeForBoth {}
 
 fn run(options: Options) {
-  // The patch is the one that the command line asks for.
+  // The patch is the one that the command line asks for, and doesn't replace either image.
   claim before save_patch(out, update, chunk_size, plan) {
     out == options.out.path()
-      and update.window == options.window
+      and refuse_image_as_output(options) returned _
+      and read_update(options) returned update
       and chunk_size == options.chunk_size
       and plan.pass_count <= (options.passes else 1)
+  }
+
+  // Only `read_update` reads a file, and it's given these options.
+  claim never uses io.read except [read_update]
+  claim before read_update(given) { given == options }
+
+  // The patch is saved once, and the report gives its numbers.
+  claim save_patch.calls.size <= 1
+  claim if succeeds {
+    any save_patch(_, update, _, _) returned summary {
+      io.printed() == report(summary, update.new_image.size, options.passes is not none)
+    }
+  }
+
+  refuse_image_as_output(options)
+  update = read_update(options)
+  plan = planner.plan(update, options.chunk_size, options.passes else 1)
+  summary = save_unless_applier_dies(options.out.path(), update, options.chunk_size, plan)
+  print_report(summary, update.new_image.size, options.passes is not none)
+}
+
+fn refuse_image_as_output(options: Options) {
+  claim if succeeds {
+    io.is_same_file(options.out.path(), options.old_file.path()) returned false
+      and io.is_same_file(options.out.path(), options.new_file.path()) returned false
+  }
+
+  out = options.out.path()
+  if io.is_same_file(out, options.old_file.path())
+      or io.is_same_file(out, options.new_file.path()) {
+    fail OutputIsInput {}
+  }
+}
+
+// Reads both images, and gives the new one its fill.
+fn read_update(options: Options) -> Update {
+  claim if succeeds {
+    result.window == options.window
       and (any io.read(path, _) returned image {
-        path == options.old_file.path() and update.old_image == image
+        path == options.old_file.path() and result.old_image == image
       })
       and (any io.read(path, _) returned image {
         path == options.new_file.path()
-          and pages.is_with_fill(update.new_image, image, update.old_image.size, options.page_size)
+          and pages.is_with_fill(result.new_image, image, result.old_image.size, options.page_size)
       })
-  }
-
-  // It doesn't replace either image.
-  claim before save_patch(out, _, _, _) {
-    io.is_same_file(out, options.old_file.path()) returned false
-      and io.is_same_file(out, options.new_file.path()) returned false
   }
 
   // A pipe can only be read once. So no image is read until the system has said that the two are
@@ -90,42 +123,15 @@ fn run(options: Options) {
       })
   }
 
-  // It's saved once, and the report gives its numbers.
-  claim save_patch.calls.size <= 1
-  claim if succeeds {
-    any save_patch(_, update, _, _) returned summary {
-      io.printed() == report(summary, update.new_image.size, options.passes is not none)
-    }
-  }
-
-  out = options.out.path()
-  if io.is_same_file(out, options.old_file.path())
-      or io.is_same_file(out, options.new_file.path()) {
-    fail OutputIsInput {}
-  }
-
-  if io.is_same_file(options.old_file.path(), options.new_file.path())
-      and io.stat(options.old_file.path())?.kind == :pipe {
+  (old_path, new_path) = (options.old_file.path(), options.new_file.path())
+  if io.is_same_file(old_path, new_path) and io.stat(old_path)?.kind == :pipe {
     fail OnePipeForBoth {}
   }
 
-  old_image: Image = io.read(options.old_file.path(), max_bytes: ops.max_image_size)
-  max_new_size = pages.max_new_size(old_image, options.page_size)
-  new_file = io.read(options.new_file.path(), max_bytes: max_new_size)
+  old_image: Image = io.read(old_path, max_bytes: ops.max_image_size)
+  new_file = io.read(new_path, max_bytes: pages.max_new_size(old_image, options.page_size))
   new_image = pages.with_fill(new_file, old_image, options.page_size)
-  update = Update { old_image, new_image, window: options.window }
-
-  plan = planner.plan(update, options.chunk_size, options.passes else 1)
-
-  // If the applier's process dies or can't start, a call to it panics. That only stops this task.
-  summary = tasks.isolated(
-    () => save_patch(out, update, options.chunk_size, plan)
-  ) catch tasks.StopReport(stop) {
-    remove_unfinished_save(out)
-    fail stop
-  }
-
-  print_report(summary, update.new_image.size, options.passes is not none)
+  Update { old_image, new_image, window: options.window }
 }
 
 spec fn report(summary: Summary, new_size: Size, shows_passes: Bool) -> [u8] {
@@ -142,6 +148,19 @@ fn print_report(summary: Summary, new_size: Size, shows_passes: Bool) {
   Console.print("patch size: {summary.patch_size} bytes in {summary.chunk_count} {chunks}")
   Console.print("inserted literally: {summary.inserted} of {new_size} bytes")
   if shows_passes { Console.print("passes: {summary.pass_count}") }
+}
+
+// If the applier's process dies or can't start, a call to it panics. That only stops this task.
+fn save_unless_applier_dies(
+  out: Path,
+  update: Update,
+  chunk_size: ChunkSize,
+  plan: Plan,
+) -> Summary {
+  tasks.isolated(() => save_patch(out, update, chunk_size, plan)) catch tasks.StopReport(stop) {
+    remove_unfinished_save(out)
+    fail stop
+  }
 }
 
 fn save_patch(out: Path, update: Update, chunk_size: ChunkSize, plan: Plan) -> Summary {
