@@ -152,16 +152,9 @@ fn Sender.send_pass<E>(
   var header_sent = 0
   while header_sent < header.size {
     // What has been sent reads as the start of the header.
-    invariant @sent == old @sent + applier.fed() and @is_in_step()
+    invariant @is_within_pass(old self, pass.new_image, chunk_size)
     invariant @has_added(old @patch, Pass { header: header[..header_sent] })
     invariant header_sent == 0 or @patch.chunk_count > 0
-    invariant @patch.largest_chunk <= chunk_size
-    invariant @summary.chunk_count == old @summary.chunk_count + Session.feed.calls.size
-    invariant @summary.inserted == old @summary.inserted
-      and @summary.pass_count == old @summary.pass_count
-    invariant @checker.matched <= pass.new_image.size
-    invariant applier.output() == pass.new_image[..@checker.matched]
-    invariant Sender.send never failed
 
     piece = header[header_sent..].first_items(room)
     @send(piece, pass.new_image, write)
@@ -171,16 +164,9 @@ fn Sender.send_pass<E>(
   var packer = Packer.new(pass)
   while packer.next_payload(room) is some(payload) {
     // What has been sent reads as the header and the operations packed so far.
-    invariant @sent == old @sent + applier.fed() and @is_in_step()
+    invariant @is_within_pass(old self, pass.new_image, chunk_size)
     invariant @has_added(old @patch, Pass { header, operations: packer.packed })
     invariant packer.update == pass and @patch.chunk_count > 0
-    invariant @patch.largest_chunk <= chunk_size
-    invariant @summary.chunk_count == old @summary.chunk_count + Session.feed.calls.size
-    invariant @summary.inserted == old @summary.inserted
-      and @summary.pass_count == old @summary.pass_count
-    invariant @checker.matched <= pass.new_image.size
-    invariant applier.output() == pass.new_image[..@checker.matched]
-    invariant Sender.send never failed
 
     @send(payload, pass.new_image, write)
   }
@@ -188,6 +174,20 @@ fn Sender.send_pass<E>(
   @checker.end_pass(pass.new_image)
   @summary.inserted += packer.inserted
   @summary.pass_count += 1
+}
+
+// What holds after each chunk of a pass that began at `start`, and is to write `image`. Every chunk
+// has been taken and counted, and the applier has written the start of the image.
+spec fn Sender.is_within_pass(self, start: Sender, image: [u8], chunk_size: Int) -> Bool {
+  Sender.send never failed
+    and @sent == start.sent + applier.fed()
+    and @is_in_step()
+    and @patch.largest_chunk <= chunk_size
+    and @summary.chunk_count == start.summary.chunk_count + Session.feed.calls.size
+    and @summary.inserted == start.summary.inserted
+    and @summary.pass_count == start.summary.pass_count
+    and @checker.matched <= image.size
+    and applier.output() == image[..@checker.matched]
 }
 
 // Whether a device has read this much of one more pass since it had read `start`.
