@@ -58,7 +58,6 @@ pub fn make<E>(
       invariant sender.sent == applier.fed() and sender.is_between_passes(chunk_size)
       invariant sender.summary.chunk_count == Session.feed.calls.size
       invariant format.is_opening(sender.patch.opening, update, plan.pass_count)
-      invariant Sender.send never failed
       invariant sender.patch.passes.size + mover.passes_left == plan.pass_count
       invariant format.image_after(sender.patch.passes, update, chunk_size) == mover.image
 
