@@ -14,7 +14,6 @@
 
 ## Other rules
 - The format and the applier are ours to define. No other applier has to read a patch.
-- An image or a window may have up to 4,294,967,295 bytes, since the format counts in 32 bits. That includes a fill. Either image may be empty.
 - `--out` may not be one of the images, even through a link. Nor may it be a pipe, since part of a patch couldn't be taken back. Either image may be a pipe, but one pipe may not be both, however it's named.
 - If a run or the applier's helper process is killed, a hidden file may be left beside the patch file. The next run that saves there removes it. A run whose applier dies leaves none.
 - An applier that's killed before it's first used is started again, and the run goes on.

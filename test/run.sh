@@ -1,5 +1,5 @@
 #!/bin/sh
-# Runs the built program, $PROGRAM, in an empty folder, on README.md's example, on files that it
+# Runs the built program, $PROGRAM, in an empty folder, on README.md's examples, on files that it
 # has to refuse, and on a large one.
 set -eu
 
@@ -11,6 +11,16 @@ patch size: 116 bytes in 2 chunks
 inserted literally: 13 of 108903 bytes
 END
 test "$(wc -c < update.patch)" -eq 116
+
+seq 100001 100800 | cat - old.bin > moved.bin
+"$PROGRAM" old.bin moved.bin --window 4096 --passes 8 --out moved.patch > report
+diff - report <<END
+patch size: 4815 bytes in 10 chunks
+inserted literally: 1682 of 114494 bytes
+passes: 3
+END
+"$PROGRAM" old.bin moved.bin --window 4096 --out moved.patch > report
+test "$(wc -c < moved.patch)" -eq 104849
 
 # A report that's lost fails the run, but the patch has been saved by then.
 code=0
