@@ -64,8 +64,8 @@ fn sliding_plans(
 // Returns plans that slide the same pieces, and make the new padding from seeds. They may lose to
 // the plan without, since seeds only add to the cost of padding that has more of it nearby.
 //
-// Users are promised that one added or removed block takes the fewest passes that reach. So where
-// seeds would give it more than that, they aren't tried, even if the patch would be smaller.
+// Users are promised that one added or removed block takes the fewest passes that reach. That's
+// why seeds are left out in two places below, even where the patch would be smaller with them.
 fn seeded_plans(update: Update, sliding: Plan, runs: [Run], max_passes: PassCount) -> List<Plan> {
   require max_passes >= max(sliding.pass_count, 2)
 
